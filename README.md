@@ -1,0 +1,3 @@
+# blend
+
+Traces restricted substances through nested perfume blends. SPEC.md says what it will do.
