@@ -1,0 +1,182 @@
+// The formula book: all that the blender supplies. README.md describes its format.
+import unicode
+import ./names { Name }
+import ./quantities { Amount, Billionths, Measure, Percent, Range, read_amount, read_percent }
+
+pub data Place { file: Text, line: Int }
+
+// Something that the blender has to correct. It has no place if no one line is at fault.
+pub data Mistake { message: Text, place: Place? = none }
+
+pub data Limit { name: Name, most: Percent }
+
+// A line of a supplier's composition.
+pub data Constituent { name: Name, range: Range, place: Place }
+
+pub type Unit = g | ml
+
+// A line of a formula.
+pub data Ingredient { name: Name, amount: Amount, unit: Unit, place: Place }
+
+// An empty composition is a statement that there's nothing to declare, which `no_data` is not.
+pub type Makeup = no_data | composition(List<Constituent>) | formula(List<Ingredient>)
+
+// A material or a blend.
+pub data Entry { name: Name, makeup: Makeup, place: Place, density: Amount? = none }
+
+// The maps are by the names' keys.
+pub type Book {
+  pub readonly resolution: Amount? = none,
+  pub readonly limits: Map<Text, Limit> = Map(),
+  pub readonly entries: Map<Text, Entry> = Map(),
+}
+
+pub fn Book.new() -> Book { Book {} }
+
+// What's wrong with the line that's being read.
+type BadLine { message: Text }
+
+fn bad(take message: Text) -> BadLine { BadLine { message } }
+
+// Adds the lines of one file.
+pub fn Book.add_file(edit self, file: Str, text: Str) {
+  var open_key: Text? = none
+  for index, typed in text.lines() {
+    line = unicode.words(typed).join(" ")
+    if line.is_empty() or line.starts_with("#") { continue }
+    place = Place { file, line: index + 1 }
+    @add_line(line, place, edit open_key) catch e { fail Mistake { message: e.message, place } }
+  }
+}
+
+// `open_key` is that of the material or blend that the last lines have been describing.
+fn Book.add_line(edit self, line: Str, place: Place, edit open_key: Text?) {
+  // A trailing comment that became part of a substance's name would hide it from its limit.
+  if line.has('#') {
+    fail bad("a comment needs a line of its own, and a name can't have a #")
+  }
+
+  (word, after) = line.cut(' ')
+  rest = after else ""
+  match word {
+    "scale" => {
+      @set_resolution(rest)
+      open_key = none
+    }
+    "limit" => {
+      @add_limit(rest)
+      open_key = none
+    }
+    "material" => open_key = @add_entry(Entry { name: Name(rest), makeup: :no_data, place })
+    "blend" => open_key = @add_entry(Entry { name: Name(rest), makeup: :formula([]), place })
+    else => {
+      key = open_key else fail bad("expected scale, limit, material or blend")
+      edit entry = @entries.get(key) else panic("the open entry was added")
+      match word {
+        "density" => entry.set_density(rest)
+        "contains" => entry.add_constituent(rest, place)
+        else => entry.add_ingredient(line, place)
+      }
+    }
+  }
+}
+
+// Reads a text such as "0.01 g" that has nothing after its unit.
+fn read_with_unit(text: Str, unit: Str) -> Amount? {
+  measure = Measure.split(text)
+  if measure.unit != unit or not measure.name.is_empty() { return none }
+  read_amount(measure.number)
+}
+
+const amount_rule = "a number above 0 of up to 6 places"
+
+fn Book.set_resolution(edit self, text: Str) {
+  if @resolution is not none { fail bad("the scale is given twice") }
+  @resolution = read_with_unit(text, "g")
+    else fail bad("expected a line like 'scale 0.01 g', with {amount_rule}")
+}
+
+fn read_limit(text: Str) -> Limit {
+  measure = Measure.split(text)
+  if read_percent(measure.number) is some(most) and measure.unit == "%" and measure.name != "" {
+    return Limit { name: Name(measure.name), most }
+  }
+
+  fail bad("expected a line like 'limit 0.5% eugenol', from 0 to 100% in up to 9 places")
+}
+
+fn Book.add_limit(edit self, text: Str) {
+  limit = read_limit(text)
+  if @limits.has(limit.name.key) { fail bad("{limit.name.text} already has a limit") }
+  @limits[limit.name.key] = limit
+}
+
+// Returns the entry's key.
+fn Book.add_entry(edit self, take entry: Entry) -> Text {
+  key = entry.name.key
+  if key.is_empty() { fail bad("expected a name") }
+  if @entries.get(key) is some(first) {
+    fail bad("{entry.name.text} is already described, at {first.place.file}:{first.place.line}")
+  }
+
+  @entries[key] = entry
+  key
+}
+
+fn Entry.set_density(edit self, text: Str) {
+  if @density is not none { fail bad("{@name.text} already has a density") }
+  @density = read_with_unit(text, "g/ml")
+    else fail bad("expected a line like 'density 0.95 g/ml', with {amount_rule}")
+}
+
+fn read_constituent(text: Str, place: Place) -> Constituent {
+  measure = Measure.split(text)
+  if Range.read(measure.number) is some(range) and measure.unit == "%" and measure.name != "" {
+    return Constituent { name: Name(measure.name), range, place }
+  }
+
+  fail bad("expected a line like 'contains 72-88% eugenol', from 0 to 100% in up to 9 places")
+}
+
+fn Entry.add_constituent(edit self, text: Str, place: Place) {
+  is_nothing = text == "nothing restricted"
+  match edit @makeup {
+    :formula(_) => fail bad("only a material has a composition, and {@name.text} is a blend")
+    :no_data =>
+      @makeup = :composition(if is_nothing { [] } else { [read_constituent(text, place)] })
+    :composition(listed) => {
+      if is_nothing or listed.is_empty() {
+        fail bad("'contains nothing restricted' has to be a material's only 'contains' line")
+      }
+
+      added = read_constituent(text, place)
+      if listed.any(other => other.name.key == added.name.key) {
+        fail bad("{added.name.text} is listed twice")
+      }
+
+      listed.push(added)
+      if listed.sum(each => each.range.bottom.units) > Billionths(100).units {
+        fail bad("the bottoms of the ranges add up to more than 100%")
+      }
+    }
+  }
+}
+
+fn read_ingredient(line: Str, place: Place) -> Ingredient {
+  measure = Measure.split(line)
+  if read_amount(measure.number) is some(amount)
+      and Unit.from_name(measure.unit) is some(unit)
+      and measure.name != "" {
+    return Ingredient { name: Name(measure.name), amount, unit, place }
+  }
+
+  fail bad("expected a line like '2.5 g Rose' or '3 ml Rose', with {amount_rule}")
+}
+
+fn Entry.add_ingredient(edit self, line: Str, place: Place) {
+  match edit @makeup {
+    :formula(ingredients) => ingredients.push(read_ingredient(line, place))
+    :no_data | :composition(_) =>
+      fail bad("expected density, contains, scale, limit, material or blend")
+  }
+}

@@ -1,0 +1,93 @@
+import ./helpers { book_of }
+
+const sample = """
+  # The shop's book
+  scale 0.01 g
+  limit 0.5% Eugenol
+
+  material Clove bud
+    density 1.05 g/ml
+    contains 72-88% eugenol
+  material Jojoba
+    contains nothing restricted
+  material Attar
+
+  blend Spice
+    2 ml clove  BUD
+    8g Jojoba
+  """
+
+fn at(line: Int) -> Place { Place { file: "book", line } }
+
+test "every kind of line is read" {
+  book = book_of(each(sample, "\u{feff}" + sample.replace("\n", "\r\n")))
+  expect book.resolution == 0.01
+  expect book.limits.values() == [Limit { name: Name("Eugenol"), most: 0.5 }]
+  expect book.entries.get("clove bud")?.density == 1.05
+  expect book.entries.values().map(entry => entry.makeup) == [
+    :composition([
+      Constituent { name: Name("eugenol"), range: Range { bottom: 72, top: 88 }, place: at(7) },
+    ]),
+    :composition([]),
+    :no_data,
+    :formula([
+      Ingredient { name: Name("clove BUD"), amount: 2, unit: :ml, place: at(13) },
+      Ingredient { name: Name("Jojoba"), amount: 8, unit: :g, place: at(14) },
+    ]),
+  ]
+}
+
+// Returns whether the book is refused at its last line, with these words in the message.
+fn is_refused(text: Str, words: Str) -> Bool {
+  _ = book_of(text) catch e {
+    return e.place == at(text.count(";") + 1) and e.message.contains(words)
+  }
+
+  false
+}
+
+test "a malformed line is refused" {
+  expect is_refused(each("scale 0 g", "scale 1", "scale 1 mg", "scale 1 g or so"), "scale 0.01 g")
+  expect is_refused(each("limit 1%", "limit 1 g a", "limit 1-2% a", "limit 101% a"), "limit 0.5%")
+  expect is_refused(each("material", "blend"), "expected a name")
+  expect is_refused("material a;density " + each("0 g/ml", "1", "0,9 g/ml"), "0.95 g/ml")
+  expect is_refused("material a;contains " + each("", "b", "2-1% b", "1%", "1 g b"), "72-88%")
+  expect is_refused("blend a;" + each("0 g b", "-1 g b", "1 oz b", "1 g", "1 000 g b"), "2.5 g")
+  expect is_refused("material a;contains 1% b # by GC", "a line of its own")
+}
+
+test "a line in the wrong place is refused" {
+  expect is_refused(each("1 g a", "blend a;limit 1% b;1 g b"), "expected scale")
+  expect is_refused("material a;1 g b", "expected density")
+  expect is_refused("blend a;contains 1% b", "a is a blend")
+}
+
+test "nothing may be said twice, or contradicted" {
+  expect is_refused("scale 1 g;scale 1 g", "twice")
+  expect is_refused("limit 1% a;limit 2% A", "already has a limit")
+  expect is_refused("material a;blend A", "already described, at book:1")
+  expect is_refused("blend a;density 1 g/ml;density 1 g/ml", "already has a density")
+  expect is_refused("material a;contains 1% b;contains 2% B", "twice")
+  expect is_refused("material a;contains 1% b;contains nothing restricted", "only 'contains'")
+  expect is_refused("material a;contains nothing restricted;contains 1% b", "only 'contains'")
+}
+
+test "the tops of a material's ranges may pass 100%, but not the bottoms" {
+  _ = book_of("material a;contains 50-70% b;contains 50-70% c")
+  expect is_refused("material a;contains 50-70% b;contains 50.1-70% c", "more than 100%")
+}
+
+test "an entry doesn't carry on into the next file" {
+  var book = book_of("blend a;1 g b")
+  expect book.add_file("next", "1 g c") fails Mistake { .. }
+}
+
+test "a damaged book is read or refused" (position: u16, new_byte: u8?) {
+  var bytes = copy sample.bytes
+  index = Int(position) % bytes.size
+  if new_byte is some(byte) { bytes[index] = byte } else { bytes.truncate(index) }
+  _ = book_of(bytes.utf8_lossy()) catch e {
+    expect e.place is not none
+    return
+  }
+}
