@@ -1,0 +1,76 @@
+// These tests run the real main on a simulated machine.
+import server/scenarios { CommandResult, run_command }
+
+// Runs the command on a book, whose lines may be separated by semicolons.
+fn blend(text: Str, arguments: Str, check: fn(CommandResult)) {
+  scenarios.run(main, autostart: false, files: [("book", text.replace(";", "\n"))], () => {
+    check(run_command("book {arguments}"))
+  })
+}
+
+const spice = """
+  scale 0.05 g
+  limit 0.5% eugenol
+  material Clove
+    density 1.05 g/ml
+    contains 72-88% eugenol
+  material Jojoba
+    contains nothing restricted
+  material Musk
+    contains nothing restricted
+  blend Spice
+    1 ml clove
+    0.01 g musk
+    200 g jojoba
+  """
+
+test "the sheet has each weight and the scale's running total" with scenarios {
+  blend(spice, "--make spice --batch 50", run => {
+    expect run.stdout.starts_with("""
+      Spice: 50.00 g, weighed to 0.05 g
+
+        Ingredient    Weigh  Scale reads
+        Clove        0.25 g       0.25 g
+        Musk         0.00 g       0.25 g  too little to weigh
+        Jojoba      49.75 g      50.00 g
+
+      """)
+  })
+}
+
+test "a scale of whole grams has no decimal point" with scenarios {
+  blend(spice.replace("0.05 g", "10 g"), "--make spice --batch 2000", run => {
+    expect run.stdout.starts_with("Spice: 2000 g, weighed to 10 g\n")
+  })
+}
+
+fn expect_mistake(text: Str, arguments: Str, message: Str) {
+  blend(text, arguments, run => {
+    expect run == CommandResult { exit_code: 2, stderr: "blend: {message}\n" }
+  })
+}
+
+test "a mistake is reported, and no sheet is printed" with scenarios {
+  match each(0..5) {
+    0 => expect_mistake(spice, "gone --make spice --batch 1", "gone: no such file or folder")
+    1 => expect_mistake(spice, "--make rose --batch 1", "no material or blend is called rose")
+    2 => expect_mistake(
+      spice + ";1 ml musk",
+      "--make spice --batch 1",
+      "book:14: Musk is in ml, but has no density",
+    )
+    3 => expect_mistake(
+      spice,
+      "--make spice --batch 1.01",
+      "the batch isn't a whole number of the scale's steps",
+    )
+    else => expect_mistake("", "--make a --batch 1", "the book needs a line like 'scale 0.01 g'")
+  }
+}
+
+test "a batch has to weigh something" with scenarios {
+  batch = each("0", "-1", "lots")
+  blend(spice, "--make spice --batch {batch}", run => {
+    expect run.exit_code == 2 and run.stdout == ""
+  })
+}
