@@ -23,3 +23,12 @@ SPEC.md is a short brief, so these were decided without the owner.
 5. If I add the room that's printed, or less, the blend still passes. One step of the scale more
    and it doesn't.
 6. No other limit is closer to being broken than the one that's said to bind first.
+
+## Other rules
+- A line that can't be read stops the run, wherever it is. An unknown name, a missing density or a
+  circle of blends stops it only if the blend or the chosen oil reaches it.
+- Rounding takes every weight down to a step of the scale, and gives the steps left over to the lines
+  that lost the most, or the earlier of a tie. It isn't steered to get under a limit.
+- A name that's in a formula twice gets two lines on the sheet.
+- A base that's measured in ml needs a density of its own, since volumes don't always add.
+- A limit on a base counts where that base is an ingredient, and not when it's the blend being made.
