@@ -56,6 +56,10 @@ fn Book.add_line(edit self, line: Str, place: Place, edit open_key: Text?) {
     fail bad("a comment needs a line of its own, and a name can't have a #")
   }
 
+  if line.char_list().any(char => char.is_unsafe_to_print()) {
+    fail bad("the line has a control character")
+  }
+
   (word, after) = line.cut(' ')
   rest = after else ""
   match word {

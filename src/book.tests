@@ -54,6 +54,7 @@ test "a malformed line is refused" {
   expect is_refused("material a;contains " + each("", "b", "2-1% b", "1%", "1 g b"), "72-88%")
   expect is_refused("blend a;" + each("0 g b", "-1 g b", "1 oz b", "1 g", "1 000 g b"), "2.5 g")
   expect is_refused("material a;contains 1% b # by GC", "a line of its own")
+  expect is_refused("material a\u{1b}[2J", "control character")
 }
 
 test "a line in the wrong place is refused" {

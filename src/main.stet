@@ -3,13 +3,13 @@ import cli
 import io
 import system
 import ./book { Book, Mistake }
-import ./formula
 import ./names { Name }
+import ./plan { Plan }
 import ./quantities { Amount }
 import ./report
-import ./sheet { Sheet }
 
-// Prints a weighing sheet for a perfume blend.
+// Prints a weighing sheet for a perfume blend, and checks it against your limits. Exits with 0 if
+// it passes, 1 if it doesn't, and 2 for a mistake in the book or the command.
 data Options {
   files: Files,   // the formula book, in one file or several
   make: Text,     // the blend to weigh
@@ -32,17 +32,6 @@ fn read_book(files: [cli.File]) -> Book {
   whole
 }
 
-fn run(options: Options) -> Text {
-  shop = read_book(options.files)
-  resolution = shop.resolution
-    else fail Mistake { message: "the book needs a line like 'scale 0.01 g'" }
-  blend = formula.find(shop, Name(options.make))
-  portions = formula.portions(shop, blend)
-  weighed = Sheet.weigh(portions.map(portion => portion.mass), options.batch, resolution)
-    else fail Mistake { message: "the batch isn't a whole number of the scale's steps" }
-  report.weighing(blend.name, portions.map(portion => portion.name), weighed)
-}
-
 fn report_mistake(mistake: Mistake) -> u8 {
   prefix = mistake.place.map(place => "{place.file}:{place.line}: ") else ""
   io.report(2, "blend: {system.unquoted_line(prefix + mistake.message)}")
@@ -50,7 +39,13 @@ fn report_mistake(mistake: Mistake) -> u8 {
 
 fn main() -> u8 {
   options = cli.read<Options>("blend") catch e { return cli.report(e) }
-  text = run(options) catch mistake { return report_mistake(mistake) }
-  io.write_stdout(text) catch e { return io.report(3, "blend: the output is incomplete: {e}") }
-  0
+  planned = Plan(read_book(options.files), Name(options.make), options.batch) catch mistake {
+    return report_mistake(mistake)
+  }
+
+  io.write_stdout(report.text(planned)) catch e {
+    return io.report(3, "blend: the output is incomplete: {e}")
+  }
+
+  if planned.assessment.passes() { 0 } else { 1 }
 }

@@ -44,6 +44,32 @@ test "a scale of whole grams has no decimal point" with scenarios {
   })
 }
 
+test "a blend that passes exits with 0, and its levels are rounded up" with scenarios {
+  blend(spice, "--make spice --batch 45", run => {
+    expect run.exit_code == 0 and run.stdout.contains("  eugenol     0.4889%   0.5%  97.8%\n")
+    expect run.stdout.ends_with("\nPASS: every limit is kept.\n")
+  })
+}
+
+test "a blend that fails exits with 1, and gives every reason" with scenarios {
+  blend(spice + ";1 g attar;material Attar;limit 0% clove", "--make spice --batch 43", run => {
+    expect run.exit_code == 1 and not run.stdout.contains("PASS")
+    expect run.stdout.contains("  eugenol     0.5117%   0.5%  102.4%  OVER\n")
+    expect run.stdout.contains("  clove       0.5814%     0%  banned  OVER\n")
+    expect run.stdout.ends_with("""
+      FAIL: over the limit for eugenol; clove.
+      FAIL: no composition data for Attar. The true levels may be higher.
+
+      """)
+  })
+}
+
+test "a level has as many places as a fine limit needs" with scenarios {
+  blend(spice.replace("0.5%", "0.488889%"), "--make spice --batch 45", run => {
+    expect run.exit_code == 0 and run.stdout.contains("0.488889%  0.488889%  100.0%\n")
+  })
+}
+
 fn expect_mistake(text: Str, arguments: Str, message: Str) {
   blend(text, arguments, run => {
     expect run == CommandResult { exit_code: 2, stderr: "blend: {message}\n" }

@@ -1,8 +1,15 @@
 // Words what's printed.
+import big { Integer }
 import unicode
-import ./names { Name }
+import ./assessment { Assessment, Level, hundred_percent }
+import ./plan { Plan }
 import ./quantities { Millionths }
 import ./sheet { Sheet }
+
+pub fn text(plan: Plan) -> Text {
+  sections = [weighing(plan), levels(plan.assessment), verdict(plan.assessment)]
+  sections.filter(section => not section.is_empty()).join("\n")
+}
 
 // Returns how many decimal places a number needs.
 fn places_in(number: Str) -> Int {
@@ -12,26 +19,87 @@ fn places_in(number: Str) -> Int {
 
 // Writes a multiple of the scale's resolution as the scale shows it. Only zeros are dropped.
 fn grams(weight: Millionths, sheet: Sheet) -> Text {
-  text = weight.text()
+  digits = weight.text()
   dropped = 6 - places_in(sheet.resolution.text())
-  "{text[..text.size - dropped].trim_suffix(".")} g"
+  "{digits[..digits.size - dropped].trim_suffix(".")} g"
+}
+
+// Writes `part / whole` as a percentage. It's rounded up, so that nothing is ever understated.
+fn percent(part: Integer, whole: Integer, places: Int) -> Text {
+  count = part.mul_int(10.pow(places + 2)).div_rounded(whole, :ceiling)
+    else panic("a percentage of nothing")
+  digits = count.decimal().pad_start(places + 1, '0')
+  point = digits.size - places
+  "{digits[..point]}.{digits[point..]}%"
 }
 
 fn indented_table(rows: [List<Text>], alignments: [unicode.Align]) -> Text {
   unicode.format_table(rows, alignments).lines().map(line => "  {line}\n").join("")
 }
 
-// `lines` has a name for each weight.
-pub fn weighing(blend: Name, lines: [Name], sheet: Sheet) -> Text {
+fn weighing(plan: Plan) -> Text {
+  sheet = plan.assessment.sheet
   var rows: List<List<Text>> = [["Ingredient", "Weigh", "Scale reads"]]
   var reading: Millionths = 0
   for i, weight in sheet.weights {
     reading += weight
-    var row: List<Text> = [lines[i].text, grams(weight, sheet), grams(reading, sheet)]
+    var row: List<Text> = [plan.lines[i].text, grams(weight, sheet), grams(reading, sheet)]
     if weight == 0 { row.push("too little to weigh") }
     rows.push(row)
   }
 
-  "{blend.text}: {grams(sheet.batch, sheet)}, weighed to {grams(sheet.resolution, sheet)}\n\n"
+  batch = grams(sheet.batch, sheet)
+  "{plan.blend.text}: {batch}, weighed to {grams(sheet.resolution, sheet)}\n\n"
     + indented_table(rows, [:left, :right, :right])
 }
+
+// With as many places as any limit has, a level looks over its limit only if it is.
+fn level_places(levels: [Level]) -> Int {
+  max(4, levels.map(level => places_in(level.limit.most.text())).max() else 0)
+}
+
+fn limit_used(level: Level, sheet: Sheet) -> Text {
+  if level.limit.most == 0 { return "banned" }
+  allowed = level.full_load(sheet).mul_int(level.limit.most.units)
+  percent(level.load.mul_int(hundred_percent), allowed, 1)
+}
+
+fn levels(assessment: Assessment) -> Text {
+  sheet = assessment.sheet
+  found = assessment.levels.filter(level => not level.load.is_zero())
+  if found.is_empty() { return "Nothing that has a limit was found.\n" }
+
+  places = level_places(found)
+  var rows: List<List<Text>> = [["Restricted", "Level", "Limit", "Used"]]
+  for level in found {
+    var row: List<Text> = [
+      level.limit.name.text,
+      percent(level.load, level.full_load(sheet), places),
+      "{level.limit.most.text().without_trailing_zeros()}%",
+      limit_used(level, sheet),
+    ]
+    if level.is_over(sheet) { row.push("OVER") }
+    rows.push(row)
+  }
+
+  indented_table(rows, [:left, :right, :right, :right])
+}
+
+fn verdict(assessment: Assessment) -> Text {
+  if assessment.passes() { return "PASS: every limit is kept.\n" }
+
+  var reasons = ""
+  over = assessment.levels
+    .filter(level => level.is_over(assessment.sheet))
+    .map(level => level.limit.name.text)
+  if not over.is_empty() { reasons.add("FAIL: over the limit for {listed(over)}.\n") }
+  if not assessment.without_data.is_empty() {
+    reasons.add("FAIL: no composition data for {listed(assessment.without_data)}. ")
+    reasons.add("The true levels may be higher.\n")
+  }
+
+  reasons
+}
+
+// Chemical names often have commas in them.
+fn listed(names: [Text]) -> Text { names.join("; ") }

@@ -1,0 +1,51 @@
+import ./helpers { book_of }
+
+const shelf = """
+  material m;contains 10-50% x
+  material oil;contains nothing restricted
+  material attar
+
+  """
+
+fn passes(text: Str, batch: Amount) -> Bool {
+  Plan(book_of(shelf + text), Name("a"), batch).assessment.passes()
+}
+
+test "a blend may be exactly at its limit, with the top of the range, but not a hair over" {
+  formula = "scale 0.01 g;blend a;1 g m;9 g oil"
+  expect passes("limit 5% x;{formula}", 10)
+  expect not passes("limit 4.999999999% x;{formula}", 10)
+}
+
+test "a formula that's within its limit fails if its printed weights aren't" {
+  formula = "limit 0.8% x;scale 0.1 g;blend a;1.6 g m;98.4 g oil"
+  expect passes(formula, 100)
+  expect not passes(formula, 10)  // 0.16 g is printed as 0.2 g.
+}
+
+test "a formula that's over its limit passes if its printed weights aren't" {
+  formula = "limit 0.5% x;scale 0.1 g;blend a;1.4 g m;98.6 g oil"
+  expect not passes(formula, 100)
+  expect passes(formula, 10)  // 0.14 g is printed as 0.1 g.
+}
+
+test "routes that each keep a limit can break it together" {
+  start = "limit 5% x;scale 1 g;blend b;1 g m;1 g oil;blend a;"
+  expect passes(start + "8 g m;92 g oil", 100) and passes(start + "8 g b;92 g oil", 100)
+  expect not passes(start + "8 g m;8 g b;84 g oil", 100)
+}
+
+test "a limit of 0 bans the least trace" {
+  start = "limit 0% x;scale 1 g;blend b;0.000001 g m;1000000 g oil;blend a;"
+  expect passes(start + "1 g oil", 1)
+  expect not passes(start + "1 g b", 1)
+}
+
+test "a material with no data never passes, even deep in a line that rounds to nothing" {
+  line = each("1 g attar", "0.000001 g attar", "0.000001 g b")
+  expect not passes("limit 100% x;scale 1 g;blend b;1 g attar;99 g oil;blend a;9 g oil;{line}", 10)
+}
+
+test "a book with no limits is refused" {
+  expect passes("scale 1 g;blend a;1 g m", 1) fails Mistake { .. }
+}
