@@ -105,6 +105,8 @@ pub fn Level.slack(self, sheet: Sheet) -> Integer {
   @full_load(sheet).mul_int(@limit.most.units).sub(@load.mul_int(hundred_percent))
 }
 
+pub fn Level.is_found(self) -> Bool { @load.compare(Integer.from_int(0)) > 0 }
+
 pub fn Level.is_over(self, sheet: Sheet) -> Bool { @slack(sheet).negative }
 
 pub fn Assessment.passes(self) -> Bool {

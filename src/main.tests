@@ -64,6 +64,15 @@ test "a blend that fails exits with 1, and gives every reason" with scenarios {
   })
 }
 
+test "the limit that binds first is shown with the lines that it comes from" with scenarios {
+  book = spice + ";2 g base;blend Base;1 g clove;9 g musk;limit 10% musk"
+  blend(book, "--make spice --batch 100", run => {
+    expect run.stdout.contains(
+      "\nBinds first: eugenol, which comes from\n  Clove  0.4400%\n  Base   0.0880%\n\n"
+    )
+  })
+}
+
 test "a level has as many places as a fine limit needs" with scenarios {
   blend(spice.replace("0.5%", "0.488889%"), "--make spice --batch 45", run => {
     expect run.exit_code == 0 and run.stdout.contains("0.488889%  0.488889%  100.0%\n")

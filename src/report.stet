@@ -1,13 +1,14 @@
 // Words what's printed.
 import big { Integer }
 import unicode
-import ./assessment { Assessment, Level, hundred_percent }
+import ./assessment { Assessment, Level, hundred_percent, load_from }
+import ./binding
 import ./plan { Plan }
 import ./quantities { Millionths }
 import ./sheet { Sheet }
 
 pub fn text(plan: Plan) -> Text {
-  sections = [weighing(plan), levels(plan.assessment), verdict(plan.assessment)]
+  sections = [weighing(plan), levels(plan.assessment), first_limit(plan), verdict(plan.assessment)]
   sections.filter(section => not section.is_empty()).join("\n")
 }
 
@@ -55,7 +56,8 @@ fn weighing(plan: Plan) -> Text {
 
 // With as many places as any limit has, a level looks over its limit only if it is.
 fn level_places(levels: [Level]) -> Int {
-  max(4, levels.map(level => places_in(level.limit.most.text())).max() else 0)
+  found = levels.filter(level => level.is_found())
+  max(4, found.map(level => places_in(level.limit.most.text())).max() else 0)
 }
 
 fn limit_used(level: Level, sheet: Sheet) -> Text {
@@ -66,10 +68,10 @@ fn limit_used(level: Level, sheet: Sheet) -> Text {
 
 fn levels(assessment: Assessment) -> Text {
   sheet = assessment.sheet
-  found = assessment.levels.filter(level => not level.load.is_zero())
+  found = assessment.levels.filter(level => level.is_found())
   if found.is_empty() { return "Nothing that has a limit was found.\n" }
 
-  places = level_places(found)
+  places = level_places(assessment.levels)
   var rows: List<List<Text>> = [["Restricted", "Level", "Limit", "Used"]]
   for level in found {
     var row: List<Text> = [
@@ -83,6 +85,23 @@ fn levels(assessment: Assessment) -> Text {
   }
 
   indented_table(rows, [:left, :right, :right, :right])
+}
+
+// Names the limit that binds first, and what each line of the sheet adds to its level.
+fn first_limit(plan: Plan) -> Text {
+  sheet = plan.assessment.sheet
+  position = binding.binds_first(plan.assessment.levels) else return ""
+  level = plan.assessment.levels[position]
+  places = level_places(plan.assessment.levels)
+  var rows = List<List<Text>>()
+  for line, name in plan.lines {
+    load = load_from(sheet, level.shares, line)
+    if not load.is_zero() {
+      rows.push([name.text, percent(load, level.full_load(sheet), places)])
+    }
+  }
+
+  "Binds first: {level.limit.name.text}, which comes from\n" + indented_table(rows, [:left, :right])
 }
 
 fn verdict(assessment: Assessment) -> Text {
