@@ -1,4 +1,4 @@
-// blend FILE... --make NAME --batch GRAMS
+// blend FILE... --make NAME --batch GRAMS [--more OIL]
 import cli
 import io
 import system
@@ -14,12 +14,13 @@ data Options {
   files: Files,   // the formula book, in one file or several
   make: Text,     // the blend to weigh
   batch: Amount,  // how many grams to make
+  more: Text?,    // an oil to find the room for
 }
 
 type Files = List<cli.File> where it.size > 0
 
 Options is cli.Cli {
-  files as "FILE", make as "--make NAME", batch as "--batch GRAMS"
+  files as "FILE", make as "--make NAME", batch as "--batch GRAMS", more as "--more OIL"
 }
 
 fn read_book(files: [cli.File]) -> Book {
@@ -32,6 +33,11 @@ fn read_book(files: [cli.File]) -> Book {
   whole
 }
 
+fn make_plan(options: Options) -> Plan {
+  oil = options.more.map(typed => Name(typed))
+  Plan(read_book(options.files), Name(options.make), options.batch, oil)
+}
+
 fn report_mistake(mistake: Mistake) -> u8 {
   prefix = mistake.place.map(place => "{place.file}:{place.line}: ") else ""
   io.report(2, "blend: {system.unquoted_line(prefix + mistake.message)}")
@@ -39,9 +45,7 @@ fn report_mistake(mistake: Mistake) -> u8 {
 
 fn main() -> u8 {
   options = cli.read<Options>("blend") catch e { return cli.report(e) }
-  planned = Plan(read_book(options.files), Name(options.make), options.batch) catch mistake {
-    return report_mistake(mistake)
-  }
+  planned = make_plan(options) catch mistake { return report_mistake(mistake) }
 
   io.write_stdout(report.text(planned)) catch e {
     return io.report(3, "blend: the output is incomplete: {e}")

@@ -79,6 +79,21 @@ test "a level has as many places as a fine limit needs" with scenarios {
   })
 }
 
+table Addition | arguments: Str             | exit_code: u8 | answer: Str {
+  limited      | "--batch 100 --more clove" | 0             | "Clove: 0.05 g on top of the batch. Any more breaks the limit for eugenol."
+  harmless     | "--batch 100 --more musk"  | 0             | "Musk: any amount, since it keeps every limit by itself."
+  unknown      | "--batch 100 --more attar" | 0             | "Attar: none, since there's no composition data for Attar."
+  failing      | "--batch 43 --more musk"   | 1             | "Musk: none, since the blend doesn't pass."
+}
+
+test "the room for an oil is printed, and doesn't change the exit code" with scenarios {
+  case = each(Addition.all)
+  blend(spice + ";material Attar", "--make spice {case.arguments}", run => {
+    expect run.exit_code == case.exit_code
+    expect run.stdout.contains("\nRoom for more {case.answer}\n")
+  })
+}
+
 fn expect_mistake(text: Str, arguments: Str, message: Str) {
   blend(text, arguments, run => {
     expect run == CommandResult { exit_code: 2, stderr: "blend: {message}\n" }
@@ -86,7 +101,7 @@ fn expect_mistake(text: Str, arguments: Str, message: Str) {
 }
 
 test "a mistake is reported, and no sheet is printed" with scenarios {
-  match each(0..5) {
+  match each(0..6) {
     0 => expect_mistake(spice, "gone --make spice --batch 1", "gone: no such file or folder")
     1 => expect_mistake(spice, "--make rose --batch 1", "no material or blend is called rose")
     2 => expect_mistake(
@@ -98,6 +113,11 @@ test "a mistake is reported, and no sheet is printed" with scenarios {
       spice,
       "--make spice --batch 1.01",
       "the batch isn't a whole number of the scale's steps",
+    )
+    4 => expect_mistake(
+      spice,
+      "--make spice --batch 1 --more x",
+      "no material or blend is called x",
     )
     else => expect_mistake("", "--make a --batch 1", "the book needs a line like 'scale 0.01 g'")
   }

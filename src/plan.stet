@@ -5,13 +5,16 @@ import ./expansion { Fractions }
 import ./formula
 import ./names { Name }
 import ./quantities { Amount }
+import ./room { Room }
 import ./sheet { Sheet }
 import ./trace { Trace }
 
-// `lines` has a name for each weight on the assessment's sheet.
-pub data Plan { blend: Name, lines: List<Name>, assessment: Assessment }
+pub data Addition { oil: Name, room: Room }
 
-pub fn Plan.new(book: Book, name: Name, batch: Amount) -> Plan {
+// `lines` has a name for each weight on the assessment's sheet.
+pub data Plan { blend: Name, lines: List<Name>, assessment: Assessment, addition: Addition? }
+
+pub fn Plan.new(book: Book, name: Name, batch: Amount, oil: Name? = none) -> Plan {
   resolution = book.resolution
     else fail Mistake { message: "the book needs a line like 'scale 0.01 g'" }
 
@@ -29,5 +32,12 @@ pub fn Plan.new(book: Book, name: Name, batch: Amount) -> Plan {
   lines = portions.map(portion => portion.name)
   trace = Trace.of(book, lines)
   assessment = Assessment(sheet, trace, limits, Fractions.expand(trace, limits.size))
-  Plan { blend: blend.name, lines, assessment }
+  addition = oil.map(chosen => Addition(book, assessment, chosen))
+  Plan { blend: blend.name, lines, assessment, addition }
+}
+
+fn Addition.new(book: Book, assessment: Assessment, name: Name) -> Addition {
+  oil = formula.find(book, name).name
+  trace = Trace.of(book, [oil])
+  Addition { oil, room: Room.find(assessment, trace, Fractions.expand(trace, book.limits.size)) }
 }

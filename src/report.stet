@@ -8,7 +8,13 @@ import ./quantities { Millionths }
 import ./sheet { Sheet }
 
 pub fn text(plan: Plan) -> Text {
-  sections = [weighing(plan), levels(plan.assessment), first_limit(plan), verdict(plan.assessment)]
+  sections = [
+    weighing(plan),
+    levels(plan.assessment),
+    first_limit(plan),
+    room_left(plan),
+    verdict(plan.assessment),
+  ]
   sections.filter(section => not section.is_empty()).join("\n")
 }
 
@@ -18,20 +24,30 @@ fn places_in(number: Str) -> Int {
   fraction?.size else 0
 }
 
-// Writes a multiple of the scale's resolution as the scale shows it. Only zeros are dropped.
+// Writes `count / 10^places`, which isn't negative.
+fn fixed_point(count: Integer, places: Int) -> Text {
+  digits = count.decimal().pad_start(places + 1, '0')
+  point = digits.size - places
+  if places == 0 { digits } else { "{digits[..point]}.{digits[point..]}" }
+}
+
+// Writes a weight as the scale shows it.
+fn steps_in_grams(steps: Integer, sheet: Sheet) -> Text {
+  places = places_in(sheet.resolution.text())
+  "{fixed_point(steps.mul_int(sheet.resolution.units / 10.pow(6 - places)), places)} g"
+}
+
 fn grams(weight: Millionths, sheet: Sheet) -> Text {
-  digits = weight.text()
-  dropped = 6 - places_in(sheet.resolution.text())
-  "{digits[..digits.size - dropped].trim_suffix(".")} g"
+  require weight.units % sheet.resolution.units == 0
+
+  steps_in_grams(Integer.from_int(weight.units / sheet.resolution.units), sheet)
 }
 
 // Writes `part / whole` as a percentage. It's rounded up, so that nothing is ever understated.
 fn percent(part: Integer, whole: Integer, places: Int) -> Text {
   count = part.mul_int(10.pow(places + 2)).div_rounded(whole, :ceiling)
     else panic("a percentage of nothing")
-  digits = count.decimal().pad_start(places + 1, '0')
-  point = digits.size - places
-  "{digits[..point]}.{digits[point..]}%"
+  "{fixed_point(count, places)}%"
 }
 
 fn indented_table(rows: [List<Text>], alignments: [unicode.Align]) -> Text {
@@ -102,6 +118,22 @@ fn first_limit(plan: Plan) -> Text {
   }
 
   "Binds first: {level.limit.name.text}, which comes from\n" + indented_table(rows, [:left, :right])
+}
+
+fn room_left(plan: Plan) -> Text {
+  addition = plan.addition else return ""
+  answer = match addition.room {
+    :blend_fails => "none, since the blend doesn't pass"
+    :oil_lacks_data(names) => "none, since there's no composition data for {listed(names)}"
+    :unlimited => "any amount, since it keeps every limit by itself"
+    :up_to(most) => {
+      weight = steps_in_grams(most.steps, plan.assessment.sheet)
+      limit = plan.assessment.levels[most.limit].limit.name.text
+      "{weight} on top of the batch. Any more breaks the limit for {limit}"
+    }
+  }
+
+  "Room for more {addition.oil.text}: {answer}.\n"
 }
 
 fn verdict(assessment: Assessment) -> Text {
