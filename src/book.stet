@@ -33,6 +33,16 @@ pub type Book {
 
 pub fn Book.new() -> Book { Book {} }
 
+// Returns the names of the limits that match no material, blend or declared substance.
+pub fn Book.unmatched_limits(self) -> List<Text> {
+  var known = Set.of(@entries.keys())
+  for _, entry in @entries {
+    if entry.makeup is :composition(listed) { known.extend(listed.map(each => each.name.key)) }
+  }
+
+  @limits.values().filter(limit => not known.has(limit.name.key)).map(limit => limit.name.text)
+}
+
 // What's wrong with the line that's being read.
 type BadLine { message: Text }
 

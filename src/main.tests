@@ -94,6 +94,19 @@ test "the room for an oil is printed, and doesn't change the exit code" with sce
   })
 }
 
+test "a misspelled limit is shown from both sides" with scenarios {
+  book = spice.replace("0.5% eugenol", "0.5% eugenl") + ";material Lime;contains 60% limonene"
+  blend(book + ";limit 50% musk", "--make spice --batch 1 --more lime", run => {
+    expect run.stdout.contains("""
+      Nothing that has a limit was found.
+
+      Declared, but with no limit: eugenol; limonene.
+      Limited, but nowhere else in the book: eugenl.
+
+      """)
+  })
+}
+
 fn expect_mistake(text: Str, arguments: Str, message: Str) {
   blend(text, arguments, run => {
     expect run == CommandResult { exit_code: 2, stderr: "blend: {message}\n" }

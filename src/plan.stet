@@ -11,8 +11,17 @@ import ./trace { Trace }
 
 pub data Addition { oil: Name, room: Room }
 
+// Names that were checked against nothing. A misspelling would otherwise pass in silence.
+pub data Unmatched { substances: List<Text>, limits: List<Text> }
+
 // `lines` has a name for each weight on the assessment's sheet.
-pub data Plan { blend: Name, lines: List<Name>, assessment: Assessment, addition: Addition? }
+pub data Plan {
+  blend: Name,
+  lines: List<Name>,
+  assessment: Assessment,
+  addition: Addition?,
+  unmatched: Unmatched,
+}
 
 pub fn Plan.new(book: Book, name: Name, batch: Amount, oil: Name? = none) -> Plan {
   resolution = book.resolution
@@ -33,7 +42,11 @@ pub fn Plan.new(book: Book, name: Name, batch: Amount, oil: Name? = none) -> Pla
   trace = Trace.of(book, lines)
   assessment = Assessment(sheet, trace, limits, Fractions.expand(trace, limits.size))
   addition = oil.map(chosen => Addition(book, assessment, chosen))
-  Plan { blend: blend.name, lines, assessment, addition }
+
+  // The room depends on the oil's substances too.
+  reached = if oil is some(chosen) { Trace.of(book, lines + [chosen]) } else { trace }
+  unmatched = Unmatched { substances: reached.without_limit(), limits: book.unmatched_limits() }
+  Plan { blend: blend.name, lines, assessment, addition, unmatched }
 }
 
 fn Addition.new(book: Book, assessment: Assessment, name: Name) -> Addition {

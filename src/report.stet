@@ -3,7 +3,7 @@ import big { Integer }
 import unicode
 import ./assessment { Assessment, Level, hundred_percent, load_from }
 import ./binding
-import ./plan { Plan }
+import ./plan { Plan, Unmatched }
 import ./quantities { Millionths }
 import ./sheet { Sheet }
 
@@ -11,6 +11,7 @@ pub fn text(plan: Plan) -> Text {
   sections = [
     weighing(plan),
     levels(plan.assessment),
+    spelling_notes(plan.unmatched),
     first_limit(plan),
     room_left(plan),
     verdict(plan.assessment),
@@ -101,6 +102,19 @@ fn levels(assessment: Assessment) -> Text {
   }
 
   indented_table(rows, [:left, :right, :right, :right])
+}
+
+fn spelling_notes(unmatched: Unmatched) -> Text {
+  var notes = ""
+  if not unmatched.substances.is_empty() {
+    notes.add("Declared, but with no limit: {listed(unmatched.substances)}.\n")
+  }
+
+  if not unmatched.limits.is_empty() {
+    notes.add("Limited, but nowhere else in the book: {listed(unmatched.limits)}.\n")
+  }
+
+  notes
 }
 
 // Names the limit that binds first, and what each line of the sheet adds to its level.

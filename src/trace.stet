@@ -33,6 +33,11 @@ pub fn Trace.without_data(self) -> List<Text> {
   @items.filter(item => item.contents is :no_data).map(item => item.name)
 }
 
+// Returns the names of the substances that suppliers declare, and that no limit names.
+pub fn Trace.without_limit(self) -> List<Text> {
+  @items.filter(item => item.contents is :substance and item.limit is none).map(item => item.name)
+}
+
 // The maps give positions, by the names' keys.
 type Tracer {
   limits: Map<Text, Size>,
