@@ -1,0 +1,6 @@
+# These limits are made up. Use the ones that apply to your product.
+limit 0.5% eugenol
+limit 0.01% methyl eugenol
+limit 2% geraniol
+limit 0.6% citral
+limit 0.1% Oakmoss absolute

@@ -1,0 +1,27 @@
+#!/bin/sh
+# Runs the built program, $PROGRAM, with its real Python, on the example book.
+set -eu
+example=$(dirname "$0")/../example
+
+# Saves what the program prints in the files out and err, and checks its exit code.
+expect_exit() {
+  expected=$1
+  shift
+  code=0
+  "$PROGRAM" "$example/shop.txt" "$@" > out 2> err || code=$?
+  [ "$code" = "$expected" ] || { echo "$*: exit code $code, not $expected: $(cat err)"; exit 1; }
+}
+
+expect_exit 0 "$example/limits.txt" --make Evening --batch 30 --more "Rose otto"
+diff "$example/evening.out" out
+
+expect_exit 1 "$example/limits.txt" --make Souk --batch 30
+grep -q '^FAIL: no composition data for Market amber' out
+
+expect_exit 1 "$example/limits.txt" --make "Spice base" --batch 30
+grep -q '^FAIL: over the limit for eugenol; methyl eugenol' out
+
+# The limits were forgotten.
+expect_exit 2 --make Evening --batch 30
+grep -q 'needs a line like' err
+[ ! -s out ]
