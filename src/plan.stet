@@ -24,6 +24,13 @@ pub data Plan {
 }
 
 pub fn Plan.new(book: Book, name: Name, batch: Amount, oil: Name? = none) -> Plan {
+  // The sheet is for the batch that was asked for, on the book's scale, and no limit is left out.
+  claim if succeeds {
+    result.assessment.sheet.batch == batch
+      and book.resolution == result.assessment.sheet.resolution
+      and result.assessment.levels.map(level => level.limit) == book.limits.values()
+  }
+
   resolution = book.resolution
     else fail Mistake { message: "the book needs a line like 'scale 0.01 g'" }
 
