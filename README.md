@@ -1,3 +1,88 @@
 # blend
 
-Traces restricted substances through nested perfume blends. SPEC.md says what it will do.
+Prints a weighing sheet for a perfume blend, traces restricted substances through its bases, and
+checks the printed weights against your limits. It shows the limit that binds first, and how much
+more of a chosen oil you can add.
+
+## Running it
+Build it with `stet build`, which needs Python 3.11 or later and a C compiler. That writes tmp/main,
+and the folder tmp/main.foreign, which has to stay beside it.
+
+    tmp/main example/shop.txt example/limits.txt --make Evening --batch 30 --more "Rose otto"
+
+```
+Evening: 30.00 g, weighed to 0.01 g
+
+  Ingredient     Weigh  Scale reads
+  Chypre base   2.48 g       2.48 g
+  Spice base    0.62 g       3.10 g
+  Rose otto     0.06 g       3.16 g
+  Jojoba       26.84 g      30.00 g
+
+  Restricted          Level  Limit   Used
+  eugenol           0.4305%   0.5%  86.1%
+  methyl eugenol    0.0085%  0.01%  84.7%
+  geraniol          0.0879%     2%   4.4%
+  citral            0.0459%   0.6%   7.7%
+  Oakmoss absolute  0.0996%   0.1%  99.6%
+
+Declared, but with no limit: limonene.
+
+Binds first: Oakmoss absolute, which comes from
+  Chypre base  0.0996%
+
+Room for more Rose otto: 0.02 g on top of the batch. Any more breaks the limit for methyl eugenol.
+
+PASS: every limit is kept.
+```
+
+`--batch` is in grams, and has to be a whole number of the scale's steps. `--more` is optional, and
+names any material or blend. Levels are percentages of the batch's weight, and are rounded up.
+
+It exits with 0 if the blend passes, 1 if it doesn't, 2 for a mistake in the book or the command,
+and 3 if the output was lost.
+
+## The book
+The book is one or more UTF-8 text files, in any order. example/ has one, with made-up figures.
+
+| Line | Meaning |
+|-|-|
+| `scale 0.01 g` | The scale's resolution. The book has one. |
+| `limit 0.5% eugenol` | The most that a blend may have, by weight, of a substance, a material or a base. The book has at least one. |
+| `material Clove bud` | Starts something that you buy. With no `contains` line it has no composition data, and a blend that has any of it fails. |
+| `contains 72-88% eugenol` | The supplier's range, by weight. `5%` and `<0.1%` work too. |
+| `contains nothing restricted` | The supplier declares that there's nothing to list. |
+| `blend Spice base` | Starts a formula. |
+| `2 g Clove bud`, `9 ml Jojoba` | An ingredient, which is a material or another blend. The amounts are proportions, and are scaled to the batch. |
+| `density 1.05 g/ml` | Needed by a material or a blend that's measured in ml. |
+| `# a comment` | Needs a line of its own. |
+
+- Case and spacing don't matter in names, but spelling does. Read the report's lines that begin
+  "Declared, but" and "Limited, but", which list the names that matched nothing.
+- If a `contains` line names a material or a blend, that's traced too. The exception is a bottle of
+  one substance that lists itself, as in `material Geraniol` with `contains 97-99% geraniol`. Other
+  suppliers' geraniol is then just the substance, without that bottle's impurities.
+- A percentage can have nine decimal places, and any other number six.
+
+## What's proved
+For every input:
+- The sheet's weights add up to exactly the batch, and the scale can show each. Each is less than
+  one step from its exact share of the formula's weight.
+
+And given what was traced, and what Python says is in each line of the sheet and in the oil:
+- A blend passes exactly when the sheet's weights keep every limit in the book, and no material that
+  was traced lacks composition data.
+- Of the limits on things that are in the blend, none has more of its allowance used than the one
+  that binds first.
+- Adding the room, or any smaller number of the scale's steps, keeps every limit. One more step
+  breaks the limit that's named. No room is given if the blend fails or the oil lacks data.
+
+## What's only tested
+- Reading the book, and turning ml into grams.
+- Tracing, which includes finding the materials that lack data and taking the top of each range.
+- The Python (src/expansion.py), which adds up the routes in exact fractions. The shape of its answer
+  is checked on every call, but not its values. It runs in a sandbox, without your files or the network.
+- Passing one step's results to the next, the printed text and the exit code.
+
+Besides examples, the printed report is compared on generated books with a plain model that uses no
+Python (src/model.tests). test/large.sh runs a book of 3,000 materials, and one nested 50,000 deep.
