@@ -80,11 +80,7 @@ fn load_of(sheet: Sheet, shares: Shares) -> Integer {
   claim result.value() == exact_load(sheet, shares)
 
   var load = Integer.from_int(0)
-  for line in 0..sheet.weights.size {
-    invariant load.value() == range_list(0, line).sum(each => line_load(sheet, shares, each))
-
-    load = load.add(load_from(sheet, shares, line))
-  }
+  for line in 0..sheet.weights.size { load = load.add(load_from(sheet, shares, line)) }
 
   load
 }

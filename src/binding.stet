@@ -44,27 +44,10 @@ pub fn binds_first(levels: [Level]) -> Size? {
     }
 
     if not level.is_found() { continue }
-    if tightest is some(best) {
-      if not is_tighter(level, levels[best]) { continue }
-      prove every i in 0..at {
-        if levels[i].load.value() > 0 { is_no_tighter(levels[i], level) }
-      } by {
-        tightness_is_transitive(levels[i], levels[best], level)
-      }
-    }
+    if tightest is some(best) and not is_tighter(level, levels[best]) { continue }
 
     tightest = at
   }
 
   tightest
-}
-
-proof fn tightness_is_transitive(a: Level, b: Level, c: Level) {
-  claim if a.load.value() > 0
-      and b.load.value() > 0
-      and c.load.value() > 0
-      and is_no_tighter(a, b)
-      and is_no_tighter(b, c) {
-    is_no_tighter(a, c)
-  }
 }

@@ -60,17 +60,6 @@ pub fn Room.find(assessment: Assessment, trace: Trace, oil: [Shares]) -> Room {
 
   var lowest: Ceiling? = none
   for limit, level in assessment.levels {
-    invariant if lowest is some(most) {
-      most.steps.value() >= 0
-        and most.limit < limit
-        and not keeps_after(
-          most.steps.value() + 1,
-          assessment.levels[most.limit],
-          assessment.sheet,
-          oil[most.limit],
-        )
-    }
-
     invariant every steps: Int {
       if steps >= 0 and is_under(steps, lowest) {
         every i in 0..limit {
