@@ -142,3 +142,120 @@ test "a batch has to weigh something" with scenarios {
     expect run.exit_code == 2 and run.stdout == ""
   })
 }
+
+const carnation = """
+  scale 0.01 g
+  limit 0.5% eugenol
+  material Clove bud
+    density 1.05 g/ml
+    contains 72-88% eugenol
+  material Jojoba
+    density 0.865 g/ml
+    contains nothing restricted
+  blend Spice base
+    1 ml Clove bud
+    9 ml Jojoba
+  blend Carnation
+    3 g Spice base
+    7 g Jojoba
+  blend Light
+    1 g Spice base
+    29 g Jojoba
+  """
+
+test "a blend is over its limit by the top of 72% - 88%" with scenarios {
+  book = carnation.replace("72-88%", "72% - 88%")
+  blend(book, "--make Carnation --batch 30 --more 'Clove bud'", run => {
+    expect run.exit_code == 1
+    expect run.stdout == """
+      Carnation: 30.00 g, weighed to 0.01 g
+
+        Ingredient    Weigh  Scale reads
+        Spice base   9.00 g       9.00 g
+        Jojoba      21.00 g      30.00 g
+
+        Restricted    Level  Limit    Used
+        eugenol     3.1376%   0.5%  627.6%  OVER
+
+      Binds first: eugenol, which comes from
+        Spice base  3.1376%
+
+      Room for more Clove bud: none, since the blend doesn't pass.
+
+      FAIL: over the limit for eugenol.
+
+      """
+  })
+}
+
+test "the room is found from the top of 72%-88%" with scenarios {
+  book = carnation.replace("72-88%", "72%-88%")
+  blend(book, "--make Light --batch 30 --more 'Clove bud'", run => {
+    expect run.exit_code == 0
+    expect run.stdout == """
+      Light: 30.00 g, weighed to 0.01 g
+
+        Ingredient    Weigh  Scale reads
+        Spice base   1.00 g       1.00 g
+        Jojoba      29.00 g      30.00 g
+
+        Restricted    Level  Limit   Used
+        eugenol     0.3487%   0.5%  69.8%
+
+      Binds first: eugenol, which comes from
+        Spice base  0.3487%
+
+      Room for more Clove bud: 0.05 g on top of the batch. Any more breaks the limit for eugenol.
+
+      PASS: every limit is kept.
+
+      """
+  })
+}
+
+test "a name may have a % if a later file describes it" with scenarios {
+  book = carnation + "\n" + """
+    limit 1% Oakmoss 10% in DPG
+    material Mousse
+      contains 10% - 20% oakmoss 10% in dpg
+    blend Fern
+      1 g Mousse
+      24 g Jojoba
+    """
+  moss = "material Oakmoss 10% in DPG\n  contains <0.5% eugenol\n"
+  scenarios.run(main, autostart: false, files: [("book", book), ("moss", moss)], () => {
+    run = run_command("book moss --make Fern --batch 25 --more Mousse")
+    expect run.exit_code == 0
+    expect run.stdout == """
+      Fern: 25.00 g, weighed to 0.01 g
+
+        Ingredient    Weigh  Scale reads
+        Mousse       1.00 g       1.00 g
+        Jojoba      24.00 g      25.00 g
+
+        Restricted            Level  Limit   Used
+        eugenol             0.0040%   0.5%   0.8%
+        Oakmoss 10% in DPG  0.8000%     1%  80.0%
+
+      Binds first: Oakmoss 10% in DPG, which comes from
+        Mousse  0.8000%
+
+      Room for more Mousse: 0.26 g on top of the batch. Any more breaks the limit for Oakmoss 10% in DPG.
+
+      PASS: every limit is kept.
+
+      """
+  })
+}
+
+test "a bad range or a stray percentage stops the run at its line" with scenarios {
+  (book, line) = each(
+    (carnation.replace("72-88%", each("72% to 88%", "88% - 72%", "72% - 88")), 5),
+    (carnation + ";material Unused;contains 5% citral, 80% eugenol", 19),
+    (carnation.replace("0.5%", "0.5% - 1%"), 2),
+  )
+  blend(book, "--make Light --batch 30", run => {
+    expect run.exit_code == 2 and run.stdout == ""
+    expect run.stderr.starts_with("blend: book:{line}: ")
+  })
+}
