@@ -43,6 +43,17 @@ pub fn Book.unmatched_limits(self) -> List<Text> {
   @limits.values().filter(limit => not known.has(limit.name.key)).map(limit => limit.name.text)
 }
 
+// Whether a name has a % that only a slip could have put there, as in "to 88% eugenol".
+spec fn Book.is_stray(self, name: Name) -> Bool {
+  name.text.has('%') and not @entries.has(name.key)
+}
+
+pub spec fn Book.has_stray_percentage(self) -> Bool {
+  (any _, limit in @limits { @is_stray(limit.name) }) or any _, entry in @entries {
+    entry.makeup is :composition(listed) and any each in listed { @is_stray(each.name) }
+  }
+}
+
 // What's wrong with the line that's being read.
 type BadLine { message: Text }
 

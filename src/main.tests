@@ -259,3 +259,65 @@ test "a bad range or a stray percentage stops the run at its line" with scenario
     expect run.stderr.starts_with("blend: book:{line}: ")
   })
 }
+
+table Word | text: Str {
+  eugenol  | "eugenol"
+  to       | "to"
+  citral   | "citral,"
+  number   | "88"
+  hyphen   | "-"
+  sign     | "%"
+  percent  | "88%"
+  aside    | "(1%)"
+}
+
+type Words = List<Word> where 1 <= it.size <= 4
+type Use = limit | contains | contains_unreached
+type Described = earlier_file | earlier_line | later_line | later_file
+
+test "a name with a % has to be described, in any place, and no other name does" (
+  words: Words,
+  described: Described,
+  is_blend: Bool,
+) with scenarios {
+  set_time_limit(120s)
+
+  use = each(Use.all)
+
+  // On a contains line, a hyphen would begin the top of a range, and not the name.
+  start = if words[0] == :hyphen and use != :limit { "alpha " } else { "" }
+  name = start + words.map(word => word.text).join(" ")
+  line = match use {
+    :limit => "material A;contains nothing restricted;limit 5% {name}"
+    :contains => "material A;contains 1% x;contains 5% {name}"
+    :contains_unreached => "material B;contains 1% x;contains 5% {name};material A;contains 1% x"
+  }
+
+  // To be an ingredient is not to be described.
+  is_described = each(false, true)
+  entry = if not is_described {
+    "blend Other;1 g {name}"
+  } else if is_blend {
+    "blend {name.upper_ascii()};1 g Oil"
+  } else {
+    "material {name.upper_ascii()};contains nothing restricted"
+  }
+
+  rest = "scale 1 g;limit 9% x;material Oil;contains nothing restricted;blend Mix;1 g A"
+  (first, second, place) = match described {
+    :earlier_file => ("{rest};{entry}", line, "second:3")
+    :earlier_line => ("{entry};{line}", rest, "first:5")
+    :later_line => (rest, "{line};{entry}", "second:3")
+    :later_file => (line, "{entry};{rest}", "first:3")
+  }
+
+  texts = [first, second].map(text => text.replace(";", "\n"))
+  scenarios.run(main, autostart: false, files: [("first", texts[0]), ("second", texts[1])], () => {
+    run = run_command("first second --make Mix --batch 1")
+    if name.has('%') and not is_described {
+      expect run.exit_code == 2 and run.stdout == "" and run.stderr.starts_with("blend: {place}: ")
+    } else {
+      expect run.exit_code == 0 and run.stderr == ""
+    }
+  })
+}

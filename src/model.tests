@@ -41,6 +41,15 @@ pub data Shop {
   densities: [Small; 7],  // in tenths of g/ml
   formulas: [Formula; 3],
   limits: [Percentage; 3],
+  dash: Dash,
+}
+
+// The ways to write what comes between the two numbers of a range.
+pub table Dash  | text: Str {
+  bare          | "-"
+  spaced        | " - "
+  signed        | "%-"
+  signed_spaced | "% - "
 }
 
 pub const limited: List<Text> = ["x", "y", "m1"]
@@ -54,10 +63,10 @@ pub fn Shop.book(self) -> Text {
     text.add(if thing < 4 { ";material m{thing}" } else { ";blend m{thing}" })
     text.add(";density {@densities[thing] / 10}.{@densities[thing] % 10} g/ml")
     if thing < 3 {
-      text.add(";contains 0-{@tops[thing][0]}% x;contains <{@tops[thing][1]}% y")
+      text.add(";contains 0{@dash.text}{@tops[thing][0]}% x;contains <{@tops[thing][1]}% y")
     }
 
-    if thing == 2 { text.add(";contains 0-{@m0_in_m2}% m0") }
+    if thing == 2 { text.add(";contains 0{@dash.text}{@m0_in_m2}% m0") }
     if thing == 3 and @m3_has_data { text.add(";contains nothing restricted") }
     if thing < 4 { continue }
     for line in @formulas[thing - 4] {

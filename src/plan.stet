@@ -31,6 +31,9 @@ pub fn Plan.new(book: Book, name: Name, batch: Amount, oil: Name? = none) -> Pla
       and result.assessment.levels.map(level => level.limit) == book.limits.values()
   }
 
+  // No percentage is hiding in a name, where it would keep a substance from its limit.
+  claim if succeeds { not book.has_stray_percentage() }
+
   resolution = book.resolution
     else fail Mistake { message: "the book needs a line like 'scale 0.01 g'" }
 

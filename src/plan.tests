@@ -1,4 +1,6 @@
+import ./book { Place }
 import ./helpers { book_of }
+import ./model { Percentage, Pick }
 
 const shelf = """
   material m;contains 10-50% x
@@ -48,4 +50,39 @@ test "a material with no data never passes, even deep in a line that rounds to n
 
 test "a book with no limits is refused" {
   expect passes("scale 1 g;blend a;1 g m", 1) fails Mistake { .. }
+}
+
+const joiners: List<Text> = ["-", "to", "–", "−", ",", "/", " ", "- about", "citral,"]
+const substances: List<Text> = ["y", "methyl y", "2-y", "(-)-y", "y 10% in oil"]
+
+test "a range counts at its top toward the named substance, or the book is refused" (
+  bottom: Percentage,
+  top: Percentage,
+  has_space: [Bool; 4],
+  pick: Pick,
+) {
+  set_time_limit(120s)
+
+  gaps = has_space.map(is_there => if is_there { " " } else { "" })
+  joiner = each(joiners)
+  substance = substances[pick % substances.size]
+  bottom_sign = each("%", "")
+
+  // After any other joiner, a top with no % is only a stray word.
+  top_sign = if joiner == "-" { each("%", "") } else { "%" }
+  range = "{bottom}{gaps[0]}{bottom_sign}{gaps[1]}{joiner}{gaps[2]}{top}{gaps[3]}{top_sign}"
+  book = "material n;contains {range} {substance};scale 1 g;blend a;1 g n;"
+    + "material y 10% in oil;contains nothing restricted;limit "
+
+  if joiner == "-" and top_sign == "%" and bottom <= top {
+    expect passes(book + "{top}% {substance}", 1)
+    if top > 0 {
+      expect not passes(book + "{top - 1}.999999999% {substance}", 1)
+    }
+  } else {
+    expect passes(book + "100% {substance}", 1) fails Mistake {
+      place: some(Place { line: 7, .. }),
+      ..,
+    }
+  }
 }
