@@ -23,10 +23,16 @@ SPEC.md is a short brief, so these were decided without the owner.
 5. If I add the room that's printed, or less, the blend still passes. One step of the scale more
    and it doesn't.
 6. No other limit is closer to being broken than the one that's said to bind first.
+7. A range counts at its top, toward the substance that I named, or the book is refused.
+8. A second percentage on a line never silently becomes part of a substance's name.
 
 ## Other rules
 - A line that can't be read stops the run, wherever it is. An unknown name, a missing density or a
   circle of blends stops it only if the blend or the chosen oil reaches it.
+- One mistake is reported at a time. A name with a stray % is looked for once every line has been
+  read, in the limits and then in the materials.
+- A name on a `contains` line can't begin with a hyphen, even after a whole range, as in
+  `contains 72-88% - eugenol`.
 - Rounding takes every weight down to a step of the scale, and gives the steps left over to the lines
   that lost the most, or the earlier of a tie. It isn't steered to get under a limit.
 - A name that's in a formula twice gets two lines on the sheet.

@@ -50,7 +50,7 @@ The book is one or more UTF-8 text files, in any order. example/ has one, with m
 | `scale 0.01 g` | The scale's resolution. The book has one. |
 | `limit 0.5% eugenol` | The most that a blend may have, by weight, of a substance, a material or a base. The book has at least one. |
 | `material Clove bud` | Starts something that you buy. With no `contains` line it has no composition data, and a blend that has any of it fails. |
-| `contains 72-88% eugenol` | The supplier's range, by weight. `5%` and `<0.1%` work too. |
+| `contains 72-88% eugenol` | The supplier's range, by weight. `72% - 88%`, `5%` and `<0.1%` work too. |
 | `contains nothing restricted` | The supplier declares that there's nothing to list. |
 | `blend Spice base` | Starts a formula. |
 | `2 g Clove bud`, `9 ml Jojoba` | An ingredient, which is a material or another blend. The amounts are proportions, and are scaled to the batch. |
@@ -63,11 +63,28 @@ The book is one or more UTF-8 text files, in any order. example/ has one, with m
   one substance that lists itself, as in `material Geraniol` with `contains 97-99% geraniol`. Other
   suppliers' geraniol is then just the substance, without that bottle's impurities.
 - A percentage can have nine decimal places, and any other number six.
+- On a `contains` line, a hyphen straight after the first percentage always begins the top of a
+  range, with or without spaces. So `72% - 88%` and `72%-88%` mean exactly what `72-88%` means. If no
+  top with its % follows, or the bottom is above the top, the line is a mistake.
+- Otherwise, a name on a `contains` or `limit` line may have a % in it only if the book describes a
+  material or a blend of that name, such as `Oakmoss 10% in DPG`. That may be earlier or later, in any
+  file. So `contains 72% to 88% eugenol`, `contains 5% citral, 80% eugenol` and
+  `limit 0.5% - 1% eugenol` are mistakes.
+- Those mistakes stop the run even if the blend doesn't reach the line. It exits with 2, prints
+  nothing on standard output, and gives the file and line on standard error.
+- **Other stray words can't be told from the name, so they become part of it.**
+  `contains 72% to 88 eugenol` and `contains 80% eugenol by GC` count nothing toward eugenol, and
+  `limit 0.5% - 1 eugenol` doesn't limit it. The blend can still pass, so read the "Declared, but" and
+  "Limited, but" lines.
 
 ## What's proved
 For every input:
 - The sheet's weights add up to exactly the batch, and the scale can show each. Each is less than
   one step from its exact share of the formula's weight.
+
+Given the names that were read from the book:
+- No sheet is made if a limit or a supplier's line has a name with a % in it, unless the book
+  describes a material or a blend of that name. The check for this refuses no other book.
 
 And given what was traced, and what Python says is in each line of the sheet and in the oil:
 - A blend passes exactly when the sheet's weights keep every limit in the book, and no material that
@@ -78,11 +95,14 @@ And given what was traced, and what Python says is in each line of the sheet and
   breaks the limit that's named. No room is given if the blend fails or the oil lacks data.
 
 ## What's only tested
-- Reading the book, and turning ml into grams.
+- Reading the book, which includes telling a range from a name and giving a mistake's line.
+- Turning ml into grams.
 - Tracing, which includes finding the materials that lack data and taking the top of each range.
 - The Python (src/expansion.py), which adds up the routes in exact fractions. The shape of its answer
   is checked on every call, but not its values. It runs in a sandbox, without your files or the network.
 - Passing one step's results to the next, the printed text and the exit code.
 
 Besides examples, the printed report is compared on generated books with a plain model that uses no
-Python (src/model.tests). test/large.sh runs a book of 3,000 materials, and one nested 50,000 deep.
+Python (src/model.tests). Generated ranges have to count at their top or be refused, and generated
+names with a % have to be described. test/large.sh runs a book of 3,000 materials, and one nested
+50,000 deep.

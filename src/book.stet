@@ -8,7 +8,7 @@ pub data Place { file: Text, line: Int }
 // Something that the blender has to correct. It has no place if no one line is at fault.
 pub data Mistake { message: Text, place: Place? = none }
 
-pub data Limit { name: Name, most: Percent }
+pub data Limit { name: Name, most: Percent, place: Place }
 
 // A line of a supplier's composition.
 pub data Constituent { name: Name, range: Range, place: Place }
@@ -54,6 +54,28 @@ pub spec fn Book.has_stray_percentage(self) -> Bool {
   }
 }
 
+// Refuses a second percentage that was read as part of a name. This has to wait for the whole book,
+// since any file may describe a name such as "Oakmoss 10% in DPG".
+pub fn Book.check_names(self) {
+  claim fails == @has_stray_percentage()
+
+  for _, limit in @limits { @check_name(limit.name, limit.place) }
+  for _, entry in @entries {
+    if entry.makeup is :composition(listed) {
+      for each in listed { @check_name(each.name, each.place) }
+    }
+  }
+}
+
+fn Book.check_name(self, name: Name, place: Place) {
+  if name.text.has('%') and not @entries.has(name.key) {
+    fail Mistake {
+      message: "the name '{name.text}' has a %, but no material or blend is called that",
+      place,
+    }
+  }
+}
+
 // What's wrong with the line that's being read.
 type BadLine { message: Text }
 
@@ -89,7 +111,7 @@ fn Book.add_line(edit self, line: Str, place: Place, edit open_key: Text?) {
       open_key = none
     }
     "limit" => {
-      @add_limit(rest)
+      @add_limit(rest, place)
       open_key = none
     }
     "material" => open_key = @add_entry(Entry { name: Name(rest), makeup: :no_data, place })
@@ -121,17 +143,17 @@ fn Book.set_resolution(edit self, text: Str) {
     else fail bad("expected a line like 'scale 0.01 g', with {amount_rule}")
 }
 
-fn read_limit(text: Str) -> Limit {
+fn read_limit(text: Str, place: Place) -> Limit {
   measure = Measure.split(text)
   if read_percent(measure.number) is some(most) and measure.unit == "%" and measure.name != "" {
-    return Limit { name: Name(measure.name), most }
+    return Limit { name: Name(measure.name), most, place }
   }
 
   fail bad("expected a line like 'limit 0.5% eugenol', from 0 to 100% in up to 9 places")
 }
 
-fn Book.add_limit(edit self, text: Str) {
-  limit = read_limit(text)
+fn Book.add_limit(edit self, text: Str, place: Place) {
+  limit = read_limit(text, place)
   if @limits.has(limit.name.key) { fail bad("{limit.name.text} already has a limit") }
   @limits[limit.name.key] = limit
 }
@@ -154,9 +176,21 @@ fn Entry.set_density(edit self, text: Str) {
     else fail bad("expected a line like 'density 0.95 g/ml', with {amount_rule}")
 }
 
+// Turns "72% - 88% eugenol" into "72 - 88% eugenol".
+fn without_bottom_sign(text: Str) -> Text {
+  (bottom, after) = text.cut('%')
+  if after is some(rest) and rest.trim_start().starts_with("-") { bottom + rest } else { text }
+}
+
 fn read_constituent(text: Str, place: Place) -> Constituent {
-  measure = Measure.split(text)
-  if Range.read(measure.number) is some(range) and measure.unit == "%" and measure.name != "" {
+  plain = without_bottom_sign(text)
+  measure = Measure.split(plain)
+
+  // A hyphen after a percentage begins a top, so it can't begin the name.
+  if Range.read(measure.number) is some(range)
+      and measure.unit == "%"
+      and measure.name != ""
+      and not measure.name.starts_with("-") {
     return Constituent { name: Name(measure.name), range, place }
   }
 

@@ -22,7 +22,7 @@ fn at(line: Int) -> Place { Place { file: "book", line } }
 test "every kind of line is read" {
   book = book_of(each(sample, "\u{feff}" + sample.replace("\n", "\r\n")))
   expect book.resolution == 0.01
-  expect book.limits.values() == [Limit { name: Name("Eugenol"), most: 0.5 }]
+  expect book.limits.values() == [Limit { name: Name("Eugenol"), most: 0.5, place: at(3) }]
   expect book.entries.get("clove bud")?.density == 1.05
   expect book.entries.values().map(entry => entry.makeup) == [
     :composition([
@@ -57,6 +57,21 @@ test "a malformed line is refused" {
   expect is_refused("material a\u{1b}[2J", "control character")
 }
 
+test "a hyphen after a percentage needs a top, and only one" {
+  text = each(
+    each("1% -b", "1% - b", "1%- % b", "1% - 2%", "1% - 2 b 3% c", "1% - <2% b"),
+    each("<1% - 2% b", "1-2% - 3% b", "1% - 2% - 3% b", "1-2% - b", "1% - 2% - b"),
+  )
+  expect is_refused("material a;contains {text}", "72-88%")
+}
+
+test "other stray words stay in the name" {
+  name = each("to 88 b", "b - by GC", "to 88 percent b")
+  book = book_of("material a;contains 72% {name}")
+  book.check_names()
+  expect book.entries["a"].makeup is :composition([only]) and only.name == Name(name)
+}
+
 test "a line in the wrong place is refused" {
   expect is_refused(each("1 g a", "blend a;limit 1% b;1 g b"), "expected scale")
   expect is_refused("material a;1 g b", "expected density")
@@ -75,7 +90,8 @@ test "nothing may be said twice, or contradicted" {
 
 test "the tops of a material's ranges may pass 100%, but not the bottoms" {
   _ = book_of("material a;contains 50-70% b;contains 50-70% c")
-  expect is_refused("material a;contains 50-70% b;contains 50.1-70% c", "more than 100%")
+  range = each("50.1-70%", "50.1% - 70%")
+  expect is_refused("material a;contains 50-70% b;contains {range} c", "more than 100%")
 }
 
 test "an entry doesn't carry on into the next file" {

@@ -34,6 +34,7 @@ pub fn Plan.new(book: Book, name: Name, batch: Amount, oil: Name? = none) -> Pla
   // No percentage is hiding in a name, where it would keep a substance from its limit.
   claim if succeeds { not book.has_stray_percentage() }
 
+  book.check_names()
   resolution = book.resolution
     else fail Mistake { message: "the book needs a line like 'scale 0.01 g'" }
 
