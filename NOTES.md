@@ -1,18 +1,7 @@
 # Notes
 
 ## Open questions
-SPEC.md is a short brief, so these were decided without the owner.
-
-- **What is a limit a percentage of?** Here, the weight of the blend on the sheet. To check a
-  diluted product, put its carrier in the formula.
-- **Which limit "binds first"?** Here, the one with the largest part of its allowance used. The room
-  for an oil also names the limit that stops that oil, which may be another.
-- **Does more oil make the batch heavier, or replace something?** Here it's poured on top, so the
-  batch grows.
-- **Is a base weighed as one ingredient?** Here it is, and it's taken to match its formula exactly.
-  If a base was rounded when it was mixed, write its formula with the weights that went in.
-- **Should a substance with no limit stop a blend?** Here it doesn't, since suppliers list many. The
-  report names each one, so that a misspelling can be seen.
+None.
 
 ## Rules that must always hold
 1. The weights on my sheet add up to exactly the batch weight, and my scale can show each of them.
@@ -27,6 +16,15 @@ SPEC.md is a short brief, so these were decided without the owner.
 8. A second percentage on a line never silently becomes part of a substance's name.
 
 ## Other rules
+- A limit is a percentage of the weight of the blend on the sheet. To check a diluted product, put
+  its carrier in the formula.
+- The limit that binds first is the one with the largest part of its allowance used. The room for an
+  oil also names the limit that stops that oil, which may be another.
+- More oil is poured on top, so the batch grows.
+- A base is weighed as one ingredient, and is taken to match its formula exactly. If a base was
+  rounded when it was mixed, write its formula with the weights that went in.
+- A substance with no limit doesn't stop a blend, since suppliers list many. The report names each
+  one, so that a misspelling can be seen.
 - A line that can't be read stops the run, wherever it is. An unknown name, a missing density or a
   circle of blends stops it only if the blend or the chosen oil reaches it.
 - One mistake is reported at a time. A name with a stray % is looked for once every line has been
