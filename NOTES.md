@@ -25,8 +25,8 @@ None.
   rounded when it was mixed, write its formula with the weights that went in.
 - A substance with no limit doesn't stop a blend, since suppliers list many. The report names each
   one, so that a misspelling can be seen.
-- A line that can't be read stops the run, wherever it is. An unknown name, a missing density or a
-  circle of blends stops it only if the blend or the chosen oil reaches it.
+- A line that can't be read stops the run, wherever it is. An unknown ingredient, a missing density
+  or a circle of blends stops it only if the blend or the chosen oil reaches it.
 - One mistake is reported at a time. A name with a stray % is looked for once every line has been
   read, in the limits and then in the materials.
 - A name on a `contains` line can't begin with a hyphen, even after a whole range, as in
