@@ -27,6 +27,8 @@ None.
   one, so that a misspelling can be seen.
 - A line that can't be read stops the run, wherever it is. An unknown ingredient, a missing density
   or a circle of blends stops it only if the blend or the chosen oil reaches it.
+- Lines end with LF or CR LF. Any other line break in the middle of a line, such as a lone CR, is a
+  mistake, even in a comment, since it would hide what follows it.
 - One mistake is reported at a time. A name with a stray % is looked for once every line has been
   read, in the limits and then in the materials.
 - A name on a `contains` line can't begin with a hyphen, even after a whole range, as in

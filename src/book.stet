@@ -85,11 +85,21 @@ fn bad(take message: Text) -> BadLine { BadLine { message } }
 pub fn Book.add_file(edit self, file: Str, text: Str) {
   var open_key: Text? = none
   for index, typed in text.lines() {
+    place = Place { file, line: index + 1 }
+    if has_line_break(unicode.trim(typed)) {
+      fail Mistake { message: "a line has to end with LF or CR LF", place }
+    }
+
     line = unicode.words(typed).join(" ")
     if line.is_empty() or line.starts_with("#") { continue }
-    place = Place { file, line: index + 1 }
     @add_line(line, place, edit open_key) catch e { fail Mistake { message: e.message, place } }
   }
+}
+
+// An editor may start a new line at any of these. Taken as a space, it would make that line part of
+// the comment or the name before it.
+fn has_line_break(text: Str) -> Bool {
+  text.chars.any(char => char is '\u{b}'..='\r' | '\u{85}' | '\u{2028}' | '\u{2029}')
 }
 
 // `open_key` is that of the material or blend that the last lines have been describing.

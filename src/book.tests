@@ -94,6 +94,19 @@ test "the tops of a material's ranges may pass 100%, but not the bottoms" {
   expect is_refused("material a;contains 50-70% b;contains {range} c", "more than 100%")
 }
 
+test "a line can't hide behind a break that isn't LF" {
+  line_break = each("\r", "\u{b}", "\u{c}", "\u{85}", "\u{2028}", "\u{2029}")
+  (first, hidden) = each(
+    ("# my limits", "limit 1% x"),
+    ("limit 1% x", "material a"),
+    ("material a;contains 1% x", "density 1 g/ml"),
+  )
+  expect is_refused("{first}{line_break}{hidden}", "LF or CR LF")
+
+  // At either end of a line, it hides nothing.
+  expect book_of("{line_break}limit 1% x{line_break}{line_break};{line_break}").limits.has("x")
+}
+
 test "an entry doesn't carry on into the next file" {
   var book = book_of("blend a;1 g b")
   expect book.add_file("next", "1 g c") fails Mistake { .. }

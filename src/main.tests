@@ -248,6 +248,16 @@ test "a name may have a % if a later file describes it" with scenarios {
   })
 }
 
+test "a file of limits whose lines end with CR isn't skipped as one comment" with scenarios {
+  files = [("book", carnation), ("limits", "# Stricter limits\rlimit 0.1% Clove bud\r")]
+  scenarios.run(main, autostart: false, files: files.map(x => (x.0, x.1.bytes)), () => {
+    expect run_command("book limits --make Light --batch 30") == CommandResult {
+      exit_code: 2,
+      stderr: "blend: limits:1: a line has to end with LF or CR LF\n",
+    }
+  })
+}
+
 test "a bad range or a stray percentage stops the run at its line" with scenarios {
   (book, line) = each(
     (carnation.replace("72-88%", each("72% to 88%", "88% - 72%", "72% - 88")), 5),
