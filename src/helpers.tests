@@ -1,8 +1,20 @@
 import ./book { Book }
+import ./model { Shop, made, names }
+import ./names as naming { Name }
+import ./plan { Plan }
+import ./quantities { read_amount }
 
 // Reads a book of one file, whose lines may be separated by semicolons.
 pub fn book_of(text: Str) -> Book {
   var read = Book.new()
   read.add_file("book", text.replace(";", "\n"))
   read
+}
+
+// Reads a generated shop's files, and plans its blend, with the room for more of one thing.
+pub fn plan_of(shop: Shop, oil: Int) -> Plan {
+  var read = Book.new()
+  for number, text in shop.files() { read.add_file("file{number}", text) }
+  batch = read_amount(shop.batch_in_grams()) else panic("it's positive")
+  Plan(read, Name(names[made]), batch, Name(names[oil]))
 }

@@ -1,6 +1,7 @@
 // A slow and obvious model of the rules, on a small shop. It follows each route by itself, and uses
 // nothing of the program's, and no Python.
 import big { Integer }
+import decimal
 
 // The denominator is positive, and nothing is reduced.
 pub data Ratio { top: Integer, bottom: Integer }
@@ -20,104 +21,291 @@ pub fn Ratio.times(self, other: Ratio) -> Ratio {
   Ratio { top: @top.mul(other.top), bottom: @bottom.mul(other.bottom) }
 }
 
+pub fn Ratio.over(self, other: Ratio) -> Ratio {
+  @times(Ratio { top: other.bottom, bottom: other.top })
+}
+
 pub fn Ratio.exceeds(self, other: Ratio) -> Bool {
   @top.mul(other.bottom).compare(other.top.mul(@bottom)) > 0
 }
 
 pub type Pick = Int where 0 <= it <= 11
-pub type Small = Int where 1 <= it <= 30
 pub type Percentage = Int where 0 <= it <= 100
+pub type Steps = Int where 1 <= it <= 3_000
+type Digits = Int where 0 <= it <= 999
+type Shift = Int where 0 <= it <= 6
+type FileNumber = Int where 0 <= it <= 2
 
-// A line uses the thing at `pick`, modulo the number of things that come before its blend.
-pub data Line { pick: Pick, amount: Small, is_ml: Bool }
-pub type Formula = List<Line> where 1 <= it.size <= 3
+// 100%, in billionths of a percent.
+const everything = 100_000_000_000
 
-// The things are m0 to m3, which are materials, and then the blends m4 to m6. `tops` are those of x
-// and y in the first three. m2 also declares some m0, and m3 may have no data.
-pub data Shop {
-  tops: [[Percentage; 2]; 3],
-  m0_in_m2: Percentage,
-  m3_has_data: Bool,
-  densities: [Small; 7],  // in tenths of g/ml
+// A number from 0 to 100, with three more digits somewhere in its nine decimal places.
+data Figure { whole: Percentage, digits: Digits, shift: Shift }
+
+fn Figure.billionths(self) -> Int {
+  min(@whole * 1_000_000_000 + @digits * 10.pow(@shift), everything)
+}
+
+// These are in millionths, of a gram or a milliliter and of a g/ml.
+fn Figure.amount(self) -> Int { max(@billionths() / 1_000, 1) }
+fn Figure.density(self) -> Int { max(@billionths() / 30_000, 1) }
+
+pub fn written(count: Int, places: Int) -> Text {
+  decimal.text(count, places).without_trailing_zeros()
+}
+
+// A thing is a position in this list. The last two are substances, and the others are described.
+pub const names: List<Text> = ["m0", "m1", "m2", "b3", "m4", "b5", "b6", "x", "y"]
+const materials: List<Int> = [0, 1, 2, 4]
+const blends: List<Int> = [3, 5, 6]
+const substances: List<Int> = [7, 8]
+pub const described_count = 7
+
+// The blend that's made.
+pub const made = 6
+
+// A line uses the thing at `pick`, counting back from its blend.
+data Line { pick: Pick, amount: Figure, is_ml: Bool }
+type Formula = List<Line> where 1 <= it.size <= 3
+
+// The ways to write all that comes before the top of a range.
+table Bottom    | text: Str {
+  bare          | "0-"
+  spaced        | "0 - "
+  signed        | "0%-"
+  signed_spaced | "0% - "
+  unknown       | "<"
+}
+
+data Declaration { pick: Pick, top: Figure, bottom: Bottom }
+type Declarations = List<Declaration> where it.size <= 4
+
+// A material that has a purity is a bottle that lists itself.
+data Material { purity: Figure?, declarations: Declarations }
+
+data Rule { pick: Pick, most: Figure }
+type Rules = List<Rule> where 1 <= it.size <= 5
+type Picks = List<Pick> where it.size <= 2
+
+pub table Scale | micrograms: Int | places: Int {
+  tenth         | 100_000         | 1
+  hundredth     | 10_000          | 2
+  twentieth     | 50_000          | 2
+  odd           | 3_000           | 3
+  finest        | 1               | 6
+  gram          | 1_000_000       | 0
+  coarse        | 2_500_000       | 1
+  ten_grams     | 10_000_000      | 0
+}
+
+// What's generated. `files` says where each thing's limit goes, and where its description goes.
+pub data Draft {
+  scale: Scale,
+  batch: Steps,
+  materials: [Material; 4],
+  without_data: Picks,
   formulas: [Formula; 3],
-  limits: [Percentage; 3],
-  dash: Dash,
+  densities: [Figure; 7],
+  rules: Rules,
+  files: [(FileNumber, FileNumber); 9],
 }
 
-// The ways to write what comes between the two numbers of a range.
-pub table Dash  | text: Str {
-  bare          | "-"
-  spaced        | " - "
-  signed        | "%-"
-  signed_spaced | "% - "
-}
+// Few random shops pass, and none is near a limit, so most have their limits moved to suit them.
+pub type Fit = as_drawn | roomy | roomy_with_data | snug | a_hair_over
 
-pub const limited: List<Text> = ["x", "y", "m1"]
+// `most` is in billionths of a percent.
+pub data Limit { thing: Int, most: Int }
 
-pub fn Shop.book(self) -> Text {
-  var text = "scale 0.1 g"
-  for i, name in limited { text.add(";limit {@limits[i]}% {name}") }
+pub fn Limit.allowed(self) -> Ratio { ratio(@most, everything) }
 
-  // Everything is used before it's described.
-  for thing in reverse 0..7 {
-    text.add(if thing < 4 { ";material m{thing}" } else { ";blend m{thing}" })
-    text.add(";density {@densities[thing] / 10}.{@densities[thing] % 10} g/ml")
-    if thing < 3 {
-      text.add(";contains 0{@dash.text}{@tops[thing][0]}% x;contains <{@tops[thing][1]}% y")
+// Things, and their weights in any one unit.
+pub type Mixture = List<(Int, Ratio)>
+
+// The limits are in the order that they're read.
+pub data Shop { draft: Draft, limits: List<Limit> }
+
+pub fn Shop.new(take draft: Draft, fit: Fit) -> Shop {
+  if fit is not :as_drawn | :roomy { draft.without_data.clear() }
+  var shop = Shop { draft, limits: [] }
+  for rule in draft.rules {
+    // The substances come first, since small picks are the commonest.
+    thing = (rule.pick + substances[0]) % names.size
+    if shop.limits.any(limit => limit.thing == thing) { continue }
+
+    level = shop.level(shop.sheet(), thing).times(ratio(everything))
+    needed = level.top.div_rounded(level.bottom, :ceiling)?.to_int() else panic("it's small")
+    most = match fit {
+      :as_drawn => rule.most.billionths()
+      :roomy | :roomy_with_data => needed + rule.most.billionths() / 10
+      :snug => needed
+      :a_hair_over => if shop.limits.is_empty() { needed - 1 } else { needed }
     }
 
-    if thing == 2 { text.add(";contains 0{@dash.text}{@m0_in_m2}% m0") }
-    if thing == 3 and @m3_has_data { text.add(";contains nothing restricted") }
-    if thing < 4 { continue }
-    for line in @formulas[thing - 4] {
-      text.add(";{line.amount} {if line.is_ml { "ml" } else { "g" }} m{line.pick % thing}")
+    shop.limits.push(Limit { thing, most: most.clamp(0, everything) })
+  }
+
+  shop.limits.sort_by(limit => draft.files[limit.thing].0)
+  shop
+}
+
+pub fn Shop.batch_in_grams(self) -> Text { written(@draft.batch * @draft.scale.micrograms, 6) }
+
+// Returns the texts of the book's three files.
+pub fn Shop.files(self) -> List<Text> {
+  var files: List<Text> = ["", "scale {written(@draft.scale.micrograms, 6)} g\n", ""]
+  for limit in @limits {
+    line = "limit {written(limit.most, 9)}% {names[limit.thing]}\n"
+    files[@draft.files[limit.thing].0].add(line)
+  }
+
+  // Within a file, everything is used before it's described.
+  for thing in reverse 0..described_count { files[@draft.files[thing].1].add(@description(thing)) }
+
+  files
+}
+
+fn Shop.description(self, thing: Int) -> Text {
+  var text = "{if blends.has(thing) { "blend" } else { "material" }} {names[thing]}\n"
+  text.add("density {written(@draft.densities[thing].density(), 6)} g/ml\n")
+  if blends.has(thing) {
+    for line in @formula(thing) {
+      unit = if line.is_ml { "ml" } else { "g" }
+      text.add("{written(line.amount.amount(), 6)} {unit} {names[ingredient(thing, line)]}\n")
+    }
+  } else if @material(thing) is not none {
+    declared = @declared(thing)
+    if declared.is_empty() { text.add("contains nothing restricted\n") }
+    for each in declared {
+      name = names[each.thing].upper_ascii()
+      text.add("contains {each.bottom}{written(each.top, 9)}% {name}\n")
     }
   }
 
   text
 }
 
-// Returns each line's thing, and its weight in tenths of a gram.
-pub fn Shop.lines(self, blend: Int) -> List<(Int, Int)> {
-  @formulas[blend - 4].map(line => {
-    thing = line.pick % blend
-    (thing, line.amount * if line.is_ml { @densities[thing] } else { 10 })
+fn Shop.formula(self, blend: Int) -> read Formula {
+  @draft.formulas[blends.find(blend) else panic("not a blend")]
+}
+
+fn ingredient(blend: Int, line: Line) -> Int { blend - 1 - line.pick % blend }
+
+// Returns none for a material with no data, or for anything that isn't a material.
+fn Shop.material(self, thing: Int) -> read Material? {
+  if @draft.without_data.has(thing) { return none }
+  @draft.materials[try materials.find(thing)]
+}
+
+// Whether a supplier who lists this name means a substance, and not something that's described.
+pub fn Shop.means_substance(self, thing: Int) -> Bool {
+  substances.has(thing) or (@material(thing) is some(material) and material.purity is not none)
+}
+
+// `top` is in billionths of a percent.
+pub data Declared { thing: Int, top: Int, bottom: Text }
+
+// A supplier may list a substance, any bottle's name, or anything that comes earlier.
+pub fn Shop.declared(self, thing: Int) -> List<Declared> {
+  material = @material(thing) else return []
+  var declared = List<Declared>()
+  if material.purity is some(purity) {
+    declared.push(Declared { thing, top: purity.billionths(), bottom: "" })
+  }
+
+  var choices = copy substances
+  for other in reverse 0..described_count {
+    if other < thing or (other > thing and @means_substance(other)) { choices.push(other) }
+  }
+
+  for each in material.declarations {
+    listed = choices[each.pick % choices.size]
+    if declared.any(other => other.thing == listed) { continue }
+    declared.push(Declared { thing: listed, top: each.top.billionths(), bottom: each.bottom.text })
+  }
+
+  declared
+}
+
+// Returns each line's thing, and its weight in trillionths of a gram.
+fn Shop.lines(self, blend: Int) -> List<(Int, Int)> {
+  @formula(blend).map(line => {
+    thing = ingredient(blend, line)
+    density = if line.is_ml { @draft.densities[thing].density() } else { 1_000_000 }
+    (thing, line.amount.amount() * density)
   })
 }
 
-pub fn Shop.lacks_data(self, thing: Int) -> Bool {
-  if thing < 4 { return thing == 3 and not @m3_has_data }
-  @lines(thing).any(line => @lacks_data(line.0))
-}
-
-// Returns the fraction of a thing that counts toward a limit.
-fn Shop.share(self, thing: Int, limit: Int) -> Ratio {
-  if thing >= 4 { return @level(@lines(thing), limit) }
-  if limit == 2 {
-    return ratio(if thing == 1 { 1 } else { 0 })
+// Returns each line's thing, and its weight in steps of the scale. Every weight is rounded down,
+// and the steps that are left over go to the lines that lost the most, or the earlier of a tie.
+pub fn Shop.weights(self) -> List<(Int, Int)> {
+  lines = @lines(made)
+  total = lines.sum(line => line.1)
+  var weights = lines.map(line => (line.0, @draft.batch * line.1 / total))
+  var lost = lines.map(line => @draft.batch * line.1 % total)
+  while weights.sum(weight => weight.1) < @draft.batch {
+    first = lost.find_where(loss => lost.all(other => other <= loss)) else panic("one is largest")
+    weights[first].1 += 1
+    lost[first] = -1
   }
 
-  if thing == 3 { return ratio(0) }
-  declared = ratio(@tops[thing][limit], 100)
-  if thing == 2 { declared.plus(ratio(@m0_in_m2, 100).times(@share(0, limit))) } else { declared }
+  weights
 }
 
-// The same, for a mixture of things with these weights.
-pub fn Shop.level(self, mixture: [(Int, Int)], limit: Int) -> Ratio {
-  total = mixture.sum(line => line.1)
-  var level = ratio(0)
+fn mixture_of(lines: [(Int, Int)]) -> Mixture { lines.map(line => (line.0, ratio(line.1))) }
+
+pub fn Shop.sheet(self) -> Mixture { mixture_of(@weights()) }
+
+// Returns a material or a blend, and all that are in it, once for each route.
+pub fn Shop.reached(self, thing: Int) -> List<Int> {
+  parts = if blends.has(thing) {
+    @lines(thing).map(line => line.0)
+  } else {
+    @declared(thing).map(each => each.thing).filter(listed => not @means_substance(listed))
+  }
+
+  parts.flat_map(part => @reached(part)) + [thing]
+}
+
+// Returns the names of the materials with no data that are in a thing.
+pub fn Shop.without_data(self, thing: Int) -> Set<Text> {
+  lacking = @reached(thing).filter(each => materials.has(each) and @material(each) is none)
+  Set.of(lacking.map(each => names[each]))
+}
+
+// Returns the fraction of a material or a blend that counts toward a limit on `limited`.
+pub fn Shop.share(self, thing: Int, limited: Int) -> Ratio {
+  if thing == limited and not @means_substance(thing) { return ratio(1) }
+  if blends.has(thing) { return @level(mixture_of(@lines(thing)), limited) }
+
+  var share = ratio(0)
+  for each in @declared(thing) {
+    top = ratio(each.top, everything)
+    if not @means_substance(each.thing) {
+      share = share.plus(top.times(@share(each.thing, limited)))
+    } else if each.thing == limited {
+      share = share.plus(top)
+    }
+  }
+
+  share
+}
+
+// The same, for a mixture.
+pub fn Shop.level(self, mixture: Mixture, limited: Int) -> Ratio {
+  var counted = ratio(0), total = ratio(0)
   for (thing, weight) in mixture {
-    level = level.plus(ratio(weight, total).times(@share(thing, limit)))
+    counted = counted.plus(weight.times(@share(thing, limited)))
+    total = total.plus(weight)
   }
 
-  level
+  counted.over(total)
 }
 
-pub fn Shop.breaks(self, mixture: [(Int, Int)], limit: Int) -> Bool {
-  @level(mixture, limit).exceeds(ratio(@limits[limit], 100))
+pub fn Shop.breaks(self, mixture: Mixture, limit: Limit) -> Bool {
+  @level(mixture, limit.thing).exceeds(limit.allowed())
 }
 
-pub fn Shop.passes(self, mixture: [(Int, Int)]) -> Bool {
-  not mixture.any(line => @lacks_data(line.0))
-    and not [0, 1, 2].any(limit => @breaks(mixture, limit))
+pub fn Shop.passes(self, mixture: Mixture) -> Bool {
+  mixture.all(line => @without_data(line.0).is_empty())
+    and not @limits.any(limit => @breaks(mixture, limit))
 }

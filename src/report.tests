@@ -1,99 +1,133 @@
-// Compares what's printed with the model, starting from the weights on the printed sheet.
-import decimal
-import ./helpers { book_of }
-import ./model { Pick, Shop, Small, limited, ratio }
-import ./names { Name }
-import ./quantities { Amount }
+// Compares what's printed with the model.
+import ./helpers { plan_of }
+import ./model { Draft, Fit, Limit, Pick, Ratio, Shop, described_count, made, names, ratio }
 
-// Returns the words of the line that starts in this way, without that start.
-fn words_after(report: Str, start: Str) -> List<Text>? {
-  line = try report.lines().first_where(each => each.starts_with(start))
-  line[start.size..].words().map(word => Text(word))
+// Returns the lines of the section that starts in this way, with single spaces between words.
+fn section(report: Str, start: Str) -> List<Text> {
+  found = report.split_text("\n\n").first_where(each => each.trim_start().starts_with(start))
+  (found else "").lines().map(line => line.words().list().join(" "))
 }
 
-fn units(number: Str, places: Int) -> Int {
-  decimal.read(number, places) else panic("not a number")
+// Reads a number that has exactly these decimal places.
+fn number(text: Str, places: Int) -> Ratio {
+  (whole, fraction) = text.cut('.')
+  expect (fraction?.size else 0) == places
+  top = Integer.parse_decimal(whole + (fraction else "")) else panic("not a number")
+  Ratio { top, bottom: Integer.from_int(10.pow(places)) }
 }
 
-// Returns the sheet's things and their weights, in tenths of a gram.
-fn printed_sheet(report: Str, line_count: Int) -> List<(Int, Int)> {
-  report.lines()[3..3 + line_count].map(line => {
-    words = line.words().list()
-    (units(words[0][1..], 0), units(words[1], 1))
-  })
+// Reads a weight in grams, and returns it in steps of the scale.
+fn steps(text: Str, shop: Shop) -> Ratio {
+  number(text, shop.draft.scale.places).over(ratio(shop.draft.scale.micrograms, 1_000_000))
 }
 
-fn expect_levels(report: Str, shop: Shop, sheet: [(Int, Int)]) {
-  // This leaves out the sheet, where m1 may have a line too.
-  rest = report.lines()[3 + sheet.size..].join("\n")
-  for limit, name in limited {
-    level = shop.level(sheet, limit)
-    if not level.exceeds(ratio(0)) {
-      expect words_after(rest, "  {name} ") is none
-      continue
-    }
+fn is_same(a: Ratio, b: Ratio) -> Bool { not a.exceeds(b) and not b.exceeds(a) }
 
-    row = words_after(rest, "  {name} ") else panic("{name} has no row")
-    millionths = units(row[0].trim_suffix("%"), 4)
-    expect not level.exceeds(ratio(millionths, 1_000_000))
-    expect level.exceeds(ratio(millionths - 1, 1_000_000))
-    expect row.has("OVER") == shop.breaks(sheet, limit)
+fn expect_rounded_up(text: Str, places: Int, exact: Ratio) {
+  shown = number(text.strip_suffix("%") else panic("not a percentage"), places).over(ratio(100))
+  expect not exact.exceeds(shown) and exact.plus(ratio(1, 10.pow(places + 2))).exceeds(shown)
+}
+
+fn expect_sheet(report: Str, shop: Shop) {
+  weights = shop.weights()
+  rows = section(report, "Ingredient")[1..]
+  expect rows.size == weights.size
+  var reading = 0
+  for i, (thing, weight) in weights {
+    reading += weight
+    words = rows[i].words().list()
+    expect words[0] == names[thing] and is_same(steps(words[1], shop), ratio(weight))
+    expect is_same(steps(words[3], shop), ratio(reading))
+    expect rows[i].ends_with("too little to weigh") == (weight == 0)
+  }
+
+  expect reading == shop.draft.batch
+}
+
+// A limit on something that's in the blend, and the fraction of the blend that counts toward it.
+data Found { limit: Limit, level: Ratio }
+
+fn found_in(shop: Shop) -> List<Found> {
+  shop.limits
+    .map(limit => Found { limit, level: shop.level(shop.sheet(), limit.thing) })
+    .filter(each => each.level.exceeds(ratio(0)))
+}
+
+// A level has four decimal places, or as many as a limit beside it has.
+fn places_for(found: [Found]) -> Int {
+  var places = 4
+  while found.any(each => each.limit.most % 10.pow(9 - places) != 0) { places += 1 }
+  places
+}
+
+fn expect_levels(report: Str, found: [Found]) {
+  expect report.contains("Nothing that has a limit was found.") == found.is_empty()
+  rows = section(report, "Restricted")
+  expect rows.size == if found.is_empty() { 0 } else { 1 + found.size }
+  for i, each in found {
+    row = rows[1 + i].words().list()
+    expect row[0] == names[each.limit.thing] and row[2] == "{model.written(each.limit.most, 9)}%"
+    expect_rounded_up(row[1], places_for(found), each.level)
+    expect row.has("OVER") == each.level.exceeds(each.limit.allowed())
   }
 }
 
-fn expect_first_limit(report: Str, shop: Shop, sheet: [(Int, Int)]) {
-  found = [0, 1, 2].filter(limit => shop.level(sheet, limit).exceeds(ratio(0)))
-  first = found.first_where(limit => not found.any(other => {
-    used = shop.level(sheet, limit).times(ratio(shop.limits[other]))
-    shop.level(sheet, other).times(ratio(shop.limits[limit])).exceeds(used)
+fn expect_first_limit(report: Str, found: [Found]) {
+  first = found.first_where(each => not found.any(other => {
+    other.level.times(each.limit.allowed()).exceeds(each.level.times(other.limit.allowed()))
   }))
 
-  expect words_after(report, "Binds first:").map(words => Text(words[0]))
-    == first.map(limit => "{limited[limit]},")
+  expect section(report, "Binds first").first().map(line => Text(line))
+    == first.map(each => "Binds first: {names[each.limit.thing]}, which comes from")
 }
 
-fn expect_room(report: Str, shop: Shop, sheet: [(Int, Int)], oil: Int) {
-  words = words_after(report, "Room for more m{oil}:") else panic("no room is printed")
-  if not shop.passes(sheet) or shop.lacks_data(oil) {
-    expect words[0] == "none,"
-  } else if shop.passes([(oil, 1)]) {
-    expect words[0] == "any"
+// Returns the names that are listed between these words and the next full stop.
+fn names_after(report: Str, start: Str) -> Set<Text> {
+  (_, some(rest)) = report.cut_text(start) else return Set()
+  Set.of(rest.cut('.').0.split_text("; ").map(name => name.lower_ascii()))
+}
+
+fn expect_room(report: Str, shop: Shop, oil: Int) {
+  sheet = shop.sheet()
+  answer = section(report, "Room")[0].strip_prefix("Room for more {names[oil]}: ")
+    else panic("it's for another oil")
+  if not shop.passes(sheet) {
+    expect answer == "none, since the blend doesn't pass."
+  } else if not shop.without_data(oil).is_empty() {
+    expect names_after(answer, "none, since there's no composition data for ")
+      == shop.without_data(oil)
+  } else if shop.passes([(oil, ratio(1))]) {
+    expect answer.starts_with("any amount")
   } else {
-    room = units(words[0], 1)
-    stopper = limited.find(words[words.size - 1].trim_suffix(".")) else panic("no limit is named")
-    expect shop.passes(sheet + [(oil, room)]) and shop.breaks(sheet + [(oil, room + 1)], stopper)
+    room = steps(answer.cut(' ').0, shop)
+    expect room.top.div_rem_floor(room.bottom)?.remainder.is_zero() == true
+    stopper = shop.limits.first_where(limit => answer.ends_with(" {names[limit.thing]}."))
+      else panic("no limit is named")
+    expect shop.passes(sheet + [(oil, room)])
+    expect shop.breaks(sheet + [(oil, room.plus(ratio(1)))], stopper)
   }
 }
 
-test "the report agrees with the model" (drawn: Shop, batch: Small, pick: Pick, is_lenient: Bool) {
-  set_time_limit(120s)
-
-  // Few random shops pass, so half are given limits that their blend is likely to keep.
-  var shop = drawn
-  if is_lenient {
-    shop.m3_has_data = true
-    for limit in 0..3 {
-      while shop.limits[limit] < 100 and shop.breaks(shop.lines(6), limit) {
-        shop.limits[limit] += 1
-      }
-    }
-  }
-
-  oil = pick % 7
-  grams = Amount.of(Millionths(batch)) else panic("it's positive")
-  report = text(Plan(book_of(shop.book()), Name("m6"), grams, Name("m{oil}")))
-
-  formula = shop.lines(6)
-  total = formula.sum(line => line.1)
-  sheet = printed_sheet(report, formula.size)
-  expect sheet.sum(line => line.1) == batch * 10
-  for i, (thing, weight) in sheet {
-    expect thing == formula[i].0 and (weight * total - batch * 10 * formula[i].1).abs() < total
-  }
-
+fn expect_verdict(report: Str, shop: Shop) {
+  sheet = shop.sheet()
   expect report.contains("PASS") == shop.passes(sheet)
   expect report.contains("FAIL") == not shop.passes(sheet)
-  expect_levels(report, shop, sheet)
-  expect_first_limit(report, shop, sheet)
-  expect_room(report, shop, sheet, oil)
+  expect names_after(report, "FAIL: no composition data for ") == shop.without_data(made)
+  broken = shop.limits.filter(limit => shop.breaks(sheet, limit))
+  expect names_after(report, "FAIL: over the limit for ")
+    == Set.of(broken.map(limit => names[limit.thing]))
+}
+
+test "the report agrees with the model" (draft: Draft, pick: Pick) {
+  set_time_limit(120s)
+
+  shop = Shop(draft, each(Fit.all))
+  oil = pick % described_count
+  report = text(plan_of(shop, oil))
+  found = found_in(shop)
+  expect_sheet(report, shop)
+  expect_levels(report, found)
+  expect_first_limit(report, found)
+  expect_room(report, shop, oil)
+  expect_verdict(report, shop)
 }
