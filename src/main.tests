@@ -94,6 +94,13 @@ test "the room for an oil is printed, and doesn't change the exit code" with sce
   })
 }
 
+test "all that an oil lacks data for is named" with scenarios {
+  book = spice + ";material Attar;material Amber;blend Souk;1 g attar;1 g amber"
+  blend(book, "--make spice --batch 100 --more souk", run => {
+    expect run.stdout.contains("Souk: none, since there's no composition data for Attar; Amber.\n")
+  })
+}
+
 test "a misspelled limit is shown from both sides" with scenarios {
   book = spice.replace("0.5% eugenol", "0.5% eugenl") + ";material Lime;contains 60% limonene"
   blend(book + ";limit 50% musk", "--make spice --batch 1 --more lime", run => {

@@ -68,23 +68,59 @@ fn expect_levels(report: Str, found: [Found]) {
     row = rows[1 + i].words().list()
     expect row[0] == names[each.limit.thing] and row[2] == "{model.written(each.limit.most, 9)}%"
     expect_rounded_up(row[1], places_for(found), each.level)
+    if each.limit.most == 0 {
+      expect row[3] == "banned"
+    } else {
+      expect_rounded_up(row[3], 1, each.level.over(each.limit.allowed()))
+    }
+
     expect row.has("OVER") == each.level.exceeds(each.limit.allowed())
   }
 }
 
-fn expect_first_limit(report: Str, found: [Found]) {
+fn expect_first_limit(report: Str, shop: Shop, found: [Found]) {
+  rows = section(report, "Binds first")
+  expect rows.is_empty() == found.is_empty()
   first = found.first_where(each => not found.any(other => {
     other.level.times(each.limit.allowed()).exceeds(each.level.times(other.limit.allowed()))
-  }))
+  })) else return
 
-  expect section(report, "Binds first").first().map(line => Text(line))
-    == first.map(each => "Binds first: {names[each.limit.thing]}, which comes from")
+  limited = first.limit.thing
+  expect rows[0] == "Binds first: {names[limited]}, which comes from"
+  sources = shop.weights()
+    .map(((thing, weight)) => {
+      (thing, ratio(weight, shop.draft.batch).times(shop.share(thing, limited)))
+    })
+    .filter(source => source.1.exceeds(ratio(0)))
+  expect rows.size == 1 + sources.size
+  for i, (thing, added) in sources {
+    row = rows[1 + i].words().list()
+    expect row[0] == names[thing]
+    expect_rounded_up(row[1], places_for(found), added)
+  }
 }
 
 // Returns the names that are listed between these words and the next full stop.
 fn names_after(report: Str, start: Str) -> Set<Text> {
   (_, some(rest)) = report.cut_text(start) else return Set()
   Set.of(rest.cut('.').0.split_text("; ").map(name => name.lower_ascii()))
+}
+
+fn expect_spelling_notes(report: Str, shop: Shop, oil: Int) {
+  limited = shop.limits.map(limit => limit.thing)
+  unlimited = (shop.reached(made) + shop.reached(oil))
+    .flat_map(thing => shop.declared(thing).map(each => each.thing))
+    .filter(thing => shop.means_substance(thing) and not limited.has(thing))
+  expect names_after(report, "Declared, but with no limit: ")
+    == Set.of(unlimited.map(thing => names[thing]))
+
+  var unknown = limited.filter(thing => thing >= described_count)
+  for thing in 0..described_count {
+    unknown.retain(name => not shop.declared(thing).any(each => each.thing == name))
+  }
+
+  expect names_after(report, "Limited, but nowhere else in the book: ")
+    == Set.of(unknown.map(thing => names[thing]))
 }
 
 fn expect_room(report: Str, shop: Shop, oil: Int) {
@@ -127,7 +163,8 @@ test "the report agrees with the model" (draft: Draft, pick: Pick) {
   found = found_in(shop)
   expect_sheet(report, shop)
   expect_levels(report, found)
-  expect_first_limit(report, found)
+  expect_first_limit(report, shop, found)
+  expect_spelling_notes(report, shop, oil)
   expect_room(report, shop, oil)
   expect_verdict(report, shop)
 }
