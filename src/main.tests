@@ -1,5 +1,7 @@
 // These tests run the real main on a simulated machine.
 import server/scenarios { CommandResult, run_command }
+import ./helpers { plan_of }
+import ./model { Draft, Fit, Pick, Shop, described_count, made, names }
 
 // Runs the command on a book, whose lines may be separated by semicolons.
 fn blend(text: Str, arguments: Str, check: fn(CommandResult)) {
@@ -111,6 +113,29 @@ test "a misspelled limit is shown from both sides" with scenarios {
       Limited, but nowhere else in the book: eugenl.
 
       """)
+  })
+}
+
+// report.tests compares the report itself with the model.
+test "a generated shop's report is printed, and the exit code is the model's verdict" (
+  draft: Draft,
+  fit: Fit,
+  pick: Pick,
+) with scenarios {
+  set_time_limit(120s)
+
+  shop = Shop(draft, fit)
+  oil = pick % described_count
+  expected = CommandResult {
+    exit_code: if shop.passes(shop.sheet()) { 0 } else { 1 },
+    stdout: report.text(plan_of(shop, oil)),
+  }
+
+  texts = shop.files()
+  files = [("a", texts[0].bytes), ("b", texts[1].bytes), ("c", texts[2].bytes)]
+  scenarios.run(main, autostart: false, files: files, () => {
+    options = "--make {names[made]} --batch {shop.batch_in_grams()} --more {names[oil]}"
+    expect run_command("a b c {options}") == expected
   })
 }
 

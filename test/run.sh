@@ -25,3 +25,11 @@ grep -q '^FAIL: over the limit for eugenol; methyl eugenol' out
 expect_exit 2 --make Evening --batch 30
 grep -q 'needs a line like' err
 [ ! -s out ]
+
+# A blend that passes doesn't exit with 0 if its sheet was lost.
+if [ -w /dev/full ]; then
+  code=0
+  "$PROGRAM" "$example/shop.txt" "$example/limits.txt" --make Evening --batch 30 > /dev/full 2> err \
+    || code=$?
+  [ "$code" = 3 ] || { echo "a full disk: exit code $code, not 3: $(cat err)"; exit 1; }
+fi
