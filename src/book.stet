@@ -24,12 +24,14 @@ pub type Makeup = no_data | composition(List<Constituent>) | formula(List<Ingred
 // A material or a blend.
 pub data Entry { name: Name, makeup: Makeup, place: Place, density: Amount? = none }
 
-// The maps are by the names' keys.
 pub type Book {
   pub readonly resolution: Amount? = none,
   pub readonly limits: Map<Text, Limit> = Map(),
   pub readonly entries: Map<Text, Entry> = Map(),
 }
+  // The maps are by the names' keys.
+  claim every key, limit in @limits { limit.name.key == key }
+  claim every key, entry in @entries { entry.name.key == key }
 
 pub fn Book.new() -> Book { Book {} }
 
