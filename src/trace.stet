@@ -1,6 +1,7 @@
 // Follows names through the book, to find all that some ingredients are made of.
 import ./book { Book, Constituent, Entry, Mistake }
-import ./formula { Mass }
+import ./formula { Mass, weighs }
+import ./meaning { is_bottle, is_limit_on, is_substance }
 import ./names { Name }
 import ./quantities { Percent }
 
@@ -11,19 +12,78 @@ pub data Declared { item: Size, top: Percent }
 pub type Contents = substance | no_data | composition(List<Declared>) | formula(List<Weighed>)
 
 // `limit` is the position in the book of the limit that the item's whole weight counts toward.
-pub data Item { name: Text, limit: Size?, contents: Contents }
+pub data Item { name: Text, key: Text, limit: Size?, contents: Contents }
 
 // Each item is listed once, after all that it's made of. `roots` are those that were asked for.
 pub data Trace { items: List<Item>, roots: List<Size> }
 
-pub fn Trace.of(book: Book, roots: [Name]) -> Trace {
-  var tracer = Tracer { limits: Map.of_pairs(numbered(book.limits.keys())) }
-  positions = roots.map(root => tracer.trace(book, formula.find(book, root)))
-  Trace { items: take tracer.items, roots: positions }
+// Whether the item at a position has this name, and is a substance or else an entry of the book.
+spec fn is_at(items: [Item], position: Int, key: Text, as_substance: Bool) -> Bool {
+  items.get(position) is some(item)
+    and item.key == key
+    and (item.contents is :substance) == as_substance
 }
 
-fn numbered(keys: [Text]) -> List<(Text, Size)> {
-  List.filled_by(keys.size, position => (keys[position], position))
+// Whether there's a part for each of a supplier's lines, at the top of its range.
+spec fn declares(book: Book, parts: [Declared], listed: [Constituent], items: [Item]) -> Bool {
+  parts.size == listed.size and every i in 0..listed.size {
+    parts[i].top == listed[i].range.top
+      and is_at(items, parts[i].item, listed[i].name.key, is_substance(book, listed[i].name.key))
+  }
+}
+
+// Whether an item has each line that the book gives it, in order, as one of the earlier items.
+spec fn has_its_lines(book: Book, item: Item, earlier: [Item]) -> Bool {
+  entry = book.entries.get(item.key) else return false
+  match entry.makeup {
+    :no_data => item.contents is :no_data
+    :composition(listed) =>
+      item.contents is :composition(parts) and declares(book, parts, listed, earlier)
+    :formula(lines) => item.contents is :formula(parts)
+      and parts.size == lines.size
+      and every i in 0..lines.size {
+        weighs(book, lines[i], parts[i].mass)
+          and is_at(earlier, parts[i].item, lines[i].name.key, false)
+      }
+  }
+}
+
+// Whether an item says just what the book does. A bottle counts toward its limit by the substance
+// that it lists, and all else by its own weight.
+spec fn follows_book(book: Book, item: Item, earlier: [Item]) -> Bool {
+  if item.contents is :substance {
+    is_substance(book, item.key) and is_limit_on(book, item.key, item.limit)
+  } else if is_bottle(book, item.key) {
+    has_its_lines(book, item, earlier) and item.limit is none
+  } else {
+    has_its_lines(book, item, earlier) and is_limit_on(book, item.key, item.limit)
+  }
+}
+
+spec fn all_follow_book(book: Book, items: [Item]) -> Bool {
+  every at in 0..items.size { follows_book(book, items[at], items[..at]) }
+}
+
+pub spec fn Trace.is_of(self, book: Book, roots: [Name]) -> Bool {
+  all_follow_book(book, @items)
+    and @roots.size == roots.size
+    and every i in 0..roots.size { is_at(@items, @roots[i], roots[i].key, false) }
+}
+
+pub fn Trace.of(book: Book, roots: [Name]) -> Trace {
+  // **Nothing is left out,** however deep it lies, and every range counts at its top.
+  claim if succeeds { result.is_of(book, roots) }
+
+  var tracer = Tracer.new(book)
+  var positions = List<Size>()
+  for at, root in roots {
+    invariant tracer.is_sound(book) and positions.size == at
+    invariant every i in 0..at { is_at(tracer.items, positions[i], roots[i].key, false) }
+
+    positions.push(tracer.trace(book, formula.find(book, root)))
+  }
+
+  Trace { items: take tracer.items, roots: positions }
 }
 
 // Returns the names of the materials that have no composition data.
@@ -46,15 +106,38 @@ type Tracer {
   substances: Map<Text, Size> = Map(),
 }
 
+spec fn Tracer.is_sound(self, book: Book) -> Bool {
+  all_follow_book(book, @items)
+    and (every key: Text { is_limit_on(book, key, @limits.get(key)) })
+    and (every key, position in @entries { is_at(@items, position, key, false) })
+    and (every key, position in @substances { is_at(@items, position, key, true) })
+}
+
+fn Tracer.new(book: Book) -> Tracer {
+  claim result.is_sound(book) and result.items.is_empty()
+
+  keys = book.limits.keys()
+  Tracer { limits: Map.of_pairs(List.filled_by(keys.size, position => (keys[position], position))) }
+}
+
 // An entry that's being traced, with the keys of its parts that are still to do, last first.
 type Visit { key: Text, pending: List<Text> }
 
 // Adds an entry, after all that it's made of, and returns its position. It keeps a stack of its
 // own, so that blends can nest to any depth.
 fn Tracer.trace(edit self, book: Book, root: Entry) -> Size {
+  proved require @is_sound(book)
+  claim if succeeds {
+    @is_sound(book)
+      and (old @items).is_prefix_of(@items)
+      and is_at(@items, result, root.name.key, false)
+  }
+
   var path: List<Visit> = [Visit { key: root.name.key, pending: parts_of(book, root).reversed() }]
   var started = Set.of([root.name.key])
   while not @entries.has(root.name.key) {
+    invariant @is_sound(book) and (old @items).is_prefix_of(@items)
+
     edit visit = path[path.size - 1]
     if visit.pending.pop() is some(key) {
       if @entries.has(key) { continue }
@@ -95,33 +178,72 @@ fn lists_itself(entry: Entry) -> Bool {
 }
 
 fn means_entry(book: Book, constituent: Constituent) -> Bool {
+  claim result == not is_substance(book, constituent.name.key)
+
   book.entries.get(constituent.name.key) is some(entry) and not lists_itself(entry)
 }
 
 // The entry's parts have been added already.
 fn Tracer.add_entry(edit self, book: Book, entry: Entry) {
+  proved require @is_sound(book) and book.entries.get(entry.name.key) == entry
+  claim if succeeds { @is_sound(book) and (old @items).is_prefix_of(@items) }
+
   contents: Contents = match entry.makeup {
     :no_data => :no_data
-    :composition(listed) => :composition(listed.map(each => @declare(book, each)))
+    :composition(listed) => :composition(@declare(book, listed))
     :formula(_) => :formula(formula.portions(book, entry)
       .map(portion => Weighed { item: @entries[portion.name.key], mass: portion.mass }))
   }
 
   limit = if lists_itself(entry) { none } else { @limits.get(entry.name.key) }
-  @entries[entry.name.key] = @items.size
-  @items.push(Item { name: entry.name.text, limit, contents })
+  _ = @add(book, Item { name: entry.name.text, key: entry.name.key, limit, contents })
 }
 
-fn Tracer.declare(edit self, book: Book, constituent: Constituent) -> Declared {
-  name = constituent.name
-  item = if means_entry(book, constituent) { @entries[name.key] } else { @add_substance(name) }
-  Declared { item, top: constituent.range.top }
+fn Tracer.declare(edit self, book: Book, listed: [Constituent]) -> List<Declared> {
+  proved require @is_sound(book)
+  claim @is_sound(book) and (old @items).is_prefix_of(@items)
+  claim declares(book, result, listed, @items)
+
+  var parts = List<Declared>()
+  for at, each in listed {
+    invariant @is_sound(book) and (old @items).is_prefix_of(@items)
+    invariant declares(book, parts, listed[..at], @items)
+
+    item = if means_entry(book, each) {
+      @entries[each.name.key]
+    } else {
+      @add_substance(book, each.name)
+    }
+
+    parts.push(Declared { item, top: each.range.top })
+  }
+
+  parts
 }
 
-fn Tracer.add_substance(edit self, name: Name) -> Size {
+fn Tracer.add_substance(edit self, book: Book, name: Name) -> Size {
+  proved require @is_sound(book) and is_substance(book, name.key)
+  claim @is_sound(book)
+    and (old @items).is_prefix_of(@items)
+    and is_at(@items, result, name.key, true)
+
   if @substances.get(name.key) is some(position) { return position }
+  @add(book, Item {
+    name: name.text,
+    key: name.key,
+    limit: @limits.get(name.key),
+    contents: :substance,
+  })
+}
+
+// Returns the item's position.
+fn Tracer.add(edit self, book: Book, take item: Item) -> Size {
+  proved require @is_sound(book) and follows_book(book, item, @items)
+  claim @is_sound(book) and @items == old @items + [old item] and result == old @items.size
+
   position = @items.size
-  @substances[name.key] = position
-  @items.push(Item { name: name.text, limit: @limits.get(name.key), contents: :substance })
+  edit positions = if item.contents is :substance { @substances } else { @entries }
+  positions[item.key] = position
+  @items.push(item)
   position
 }

@@ -9,11 +9,22 @@ test "what two routes share is listed once, before them, with the top of its ran
     trace_a("limit 1% y;limit 1% x;material m;contains 1-2% x;blend b;1 g m;blend a;1 g b;3 g m")
   expect trace.roots == [3]
   expect trace.items == [
-    Item { name: "x", limit: 1, contents: :substance },
-    Item { name: "m", limit: none, contents: :composition([Declared { item: 0, top: 2 }]) },
-    Item { name: "b", limit: none, contents: :formula([Weighed { item: 1, mass: gram }]) },
+    Item { name: "x", key: "x", limit: 1, contents: :substance },
+    Item {
+      name: "m",
+      key: "m",
+      limit: none,
+      contents: :composition([Declared { item: 0, top: 2 }]),
+    },
+    Item {
+      name: "b",
+      key: "b",
+      limit: none,
+      contents: :formula([Weighed { item: 1, mass: gram }]),
+    },
     Item {
       name: "a",
+      key: "a",
       limit: none,
       contents: :formula([Weighed { item: 2, mass: gram }, Weighed { item: 1, mass: 3 * gram }]),
     },
