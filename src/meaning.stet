@@ -22,3 +22,50 @@ pub spec fn is_limit_on(book: Book, key: Text, position: Size?) -> Bool {
     not book.limits.has(key)
   }
 }
+
+// Whether one material or blend is named on a line of another.
+pub spec fn has_part(book: Book, key: Text, part: Text) -> Bool {
+  entry = book.entries.get(key) else return false
+  match entry.makeup {
+    :no_data => false
+    :composition(listed) => not is_substance(book, part)
+      and any each in listed { each.name.key == part }
+    :formula(lines) => any line in lines { line.name.key == part }
+  }
+}
+
+// Whether something is a material with no data, or has one at most `depth` levels down.
+pub spec fn lacks_data_within(book: Book, key: Text, depth: Int) -> Bool {
+  decreases max(depth, 0)
+
+  (book.entries.get(key) is some(entry) and entry.makeup is :no_data)
+    or (depth > 0 and any part, _ in book.entries {
+      has_part(book, key, part) and lacks_data_within(book, part, depth - 1)
+    })
+}
+
+// Unlike an Int in an `any`, this has no upper limit.
+pub spec data Depth { levels: Int }
+
+// The same, at any depth.
+pub spec fn lacks_data(book: Book, key: Text) -> Bool {
+  any depth: Depth { lacks_data_within(book, key, depth.levels) }
+}
+
+pub proof fn lacks_data_at(book: Book, key: Text, depth: Depth) {
+  require lacks_data_within(book, key, depth.levels)
+  claim lacks_data(book, key)
+}
+
+// What has a part that lacks data lacks it too.
+pub proof fn lack_spreads(book: Book, key: Text, part: Text) {
+  require has_part(book, key, part), lacks_data(book, part)
+  claim lacks_data(book, key)
+
+  prove every depth: Depth {
+    if lacks_data_within(book, part, depth.levels) { lacks_data(book, key) }
+  } by {
+    prove lacks_data_within(book, part, max(depth.levels, 0))
+    lacks_data_at(book, key, Depth { levels: max(depth.levels, 0) + 1 })
+  }
+}

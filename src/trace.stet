@@ -1,7 +1,9 @@
 // Follows names through the book, to find all that some ingredients are made of.
 import ./book { Book, Constituent, Entry, Mistake }
 import ./formula { Mass, weighs }
-import ./meaning { is_bottle, is_limit_on, is_substance }
+import ./meaning {
+  Depth, has_part, is_bottle, is_limit_on, is_substance, lacks_data, lacks_data_within,
+}
 import ./names { Name }
 import ./quantities { Percent }
 
@@ -70,17 +72,59 @@ pub spec fn Trace.is_of(self, book: Book, roots: [Name]) -> Bool {
     and every i in 0..roots.size { is_at(@items, @roots[i], roots[i].key, false) }
 }
 
+pub spec fn has_no_data(items: [Item]) -> Bool {
+  any item in items { item.contents is :no_data }
+}
+
+proof fn lack_is_traced(book: Book, items: [Item], position: Int, key: Text, depth: Int) {
+  require all_follow_book(book, items), is_at(items, position, key, false)
+  require lacks_data_within(book, key, depth)
+  decreases position
+  claim has_no_data(items)
+
+  prove has_its_lines(book, items[position], items[..position])
+  prove every part, _ in book.entries {
+    if has_part(book, key, part) {
+      any at in 0..position { is_at(items, at, part, false) }
+    }
+  }
+
+  prove every at in 0..position {
+    if items[at].contents is not :substance and lacks_data_within(book, items[at].key, depth - 1) {
+      has_no_data(items)
+    }
+  } by {
+    lack_is_traced(book, items, at, items[at].key, depth - 1)
+  }
+}
+
 pub fn Trace.of(book: Book, roots: [Name]) -> Trace {
   // **Nothing is left out,** however deep it lies, and every range counts at its top.
   claim if succeeds { result.is_of(book, roots) }
+
+  // **Missing data is found** wherever a root has it, and nowhere else.
+  claim if succeeds {
+    has_no_data(result.items) == any root in roots { lacks_data(book, root.key) }
+  }
 
   var tracer = Tracer.new(book)
   var positions = List<Size>()
   for at, root in roots {
     invariant tracer.is_sound(book) and positions.size == at
     invariant every i in 0..at { is_at(tracer.items, positions[i], roots[i].key, false) }
+    invariant if has_no_data(tracer.items) {
+      any i in 0..at { lacks_data(book, roots[i].key) }
+    }
 
     positions.push(tracer.trace(book, formula.find(book, root)))
+  }
+
+  prove every i in 0..roots.size {
+    every depth: Depth {
+      if lacks_data_within(book, roots[i].key, depth.levels) { has_no_data(tracer.items) }
+    }
+  } by {
+    lack_is_traced(book, tracer.items, positions[i], roots[i].key, depth.levels)
   }
 
   Trace { items: take tracer.items, roots: positions }
@@ -126,7 +170,11 @@ type Visit { key: Text, pending: List<Text> }
 // Adds an entry, after all that it's made of, and returns its position. It keeps a stack of its
 // own, so that blends can nest to any depth.
 fn Tracer.trace(edit self, book: Book, root: Entry) -> Size {
-  proved require @is_sound(book)
+  proved require @is_sound(book) and book.entries.get(root.name.key) == root
+  claim if succeeds and has_no_data(@items) {
+    has_no_data(old @items) or lacks_data(book, root.name.key)
+  }
+
   claim if succeeds {
     @is_sound(book)
       and (old @items).is_prefix_of(@items)
@@ -137,13 +185,28 @@ fn Tracer.trace(edit self, book: Book, root: Entry) -> Size {
   var started = Set.of([root.name.key])
   while not @entries.has(root.name.key) {
     invariant @is_sound(book) and (old @items).is_prefix_of(@items)
+    invariant if has_no_data(@items) { has_no_data(old @items) or lacks_data(book, root.name.key) }
+    invariant every each in path {
+      (if lacks_data(book, each.key) { lacks_data(book, root.name.key) })
+        and every part in each.pending { has_part(book, each.key, part) }
+    }
 
     edit visit = path[path.size - 1]
     if visit.pending.pop() is some(key) {
       if @entries.has(key) { continue }
       if not started.add(key) { fail contains_itself(book, path, key) }
+      prove if lacks_data(book, key) { lacks_data(book, visit.key) } by {
+        meaning.lack_spreads(book, visit.key, key)
+      }
+
       path.push(Visit { key, pending: parts_of(book, book.entries[key]).reversed() })
     } else {
+      prove if book.entries.get(visit.key)?.makeup is some(:no_data) {
+        lacks_data(book, visit.key)
+      } by {
+        meaning.lacks_data_at(book, visit.key, Depth { levels: 0 })
+      }
+
       @add_entry(book, book.entries[visit.key])
       _ = path.pop()
     }
@@ -163,6 +226,11 @@ fn contains_itself(book: Book, path: [Visit], key: Str) -> Mistake {
 
 // Returns the keys of the materials and blends that an entry has in it.
 fn parts_of(book: Book, entry: Entry) -> List<Text> {
+  proved require book.entries.get(entry.name.key) == entry
+  claim if succeeds {
+    every part in result { has_part(book, entry.name.key, part) }
+  }
+
   match entry.makeup {
     :no_data => []
     :composition(listed) =>
@@ -187,6 +255,7 @@ fn means_entry(book: Book, constituent: Constituent) -> Bool {
 fn Tracer.add_entry(edit self, book: Book, entry: Entry) {
   proved require @is_sound(book) and book.entries.get(entry.name.key) == entry
   claim if succeeds { @is_sound(book) and (old @items).is_prefix_of(@items) }
+  claim if succeeds and has_no_data(@items) { has_no_data(old @items) or entry.makeup is :no_data }
 
   contents: Contents = match entry.makeup {
     :no_data => :no_data
@@ -202,12 +271,13 @@ fn Tracer.add_entry(edit self, book: Book, entry: Entry) {
 fn Tracer.declare(edit self, book: Book, listed: [Constituent]) -> List<Declared> {
   proved require @is_sound(book)
   claim @is_sound(book) and (old @items).is_prefix_of(@items)
-  claim declares(book, result, listed, @items)
+  claim declares(book, result, listed, @items) and has_no_data(@items) == has_no_data(old @items)
 
   var parts = List<Declared>()
   for at, each in listed {
     invariant @is_sound(book) and (old @items).is_prefix_of(@items)
     invariant declares(book, parts, listed[..at], @items)
+    invariant has_no_data(@items) == has_no_data(old @items)
 
     item = if means_entry(book, each) {
       @entries[each.name.key]
@@ -226,6 +296,7 @@ fn Tracer.add_substance(edit self, book: Book, name: Name) -> Size {
   claim @is_sound(book)
     and (old @items).is_prefix_of(@items)
     and is_at(@items, result, name.key, true)
+  claim has_no_data(@items) == has_no_data(old @items)
 
   if @substances.get(name.key) is some(position) { return position }
   @add(book, Item {
