@@ -8,21 +8,21 @@ pub type Mass = Int where it > 0
 
 pub data Portion { name: Name, mass: Mass }
 
-// Whether `mass` is what a line of a formula weighs, by the density of the thing that it names.
-pub spec fn weighs(book: Book, line: Ingredient, mass: Int) -> Bool {
-  match line.unit {
-    :g => mass == line.amount.units * 1_000_000
-    :ml => book.entries.get(line.name.key) is some(entry)
-      and entry.density is some(density)
-      and mass == line.amount.units * density.units
-  }
+// What a line of a formula weighs. If it needs a density and has none, this is 0, which no Mass is.
+pub spec fn exact_mass(book: Book, line: Ingredient) -> Int {
+  if line.unit is :g { return line.amount.units * 1_000_000 }
+  entry = book.entries.get(line.name.key) else return 0
+  density = entry.density else return 0
+  line.amount.units * density.units
 }
 
-// Whether there's a portion for each line of a blend, in order, with that line's thing and weight.
-pub spec fn are_portions(book: Book, blend: Entry, found: [Portion]) -> Bool {
-  blend.makeup is :formula(lines) and found.size == lines.size and every i in 0..lines.size {
-    found[i].name.key == lines[i].name.key and weighs(book, lines[i], found[i].mass)
-  }
+// Whether `found` is the name under which the book describes what was asked for.
+pub spec fn is_name_for(book: Book, asked: Name, found: Name) -> Bool {
+  book.entries.get(asked.key) is some(entry) and entry.name == found
+}
+
+spec fn Portion.is_for(self, book: Book, line: Ingredient) -> Bool {
+  is_name_for(book, line.name, @name) and @mass == exact_mass(book, line)
 }
 
 // `place` is that of the line that uses the name, if it's in the book.
@@ -32,9 +32,7 @@ pub fn find(book: Book, name: Name, place: Place? = none) -> read Entry {
 }
 
 fn portion(book: Book, ingredient: Ingredient) -> Portion {
-  claim if succeeds {
-    result.name.key == ingredient.name.key and weighs(book, ingredient, result.mass)
-  }
+  claim if succeeds { result.is_for(book, ingredient) }
 
   place = ingredient.place
   entry = find(book, ingredient.name, place)
@@ -51,7 +49,11 @@ fn portion(book: Book, ingredient: Ingredient) -> Portion {
 
 // Returns a portion for each line of a blend's formula.
 pub fn portions(book: Book, blend: Entry) -> List<Portion> {
-  claim if succeeds { are_portions(book, blend, result) }
+  claim if succeeds {
+    blend.makeup is :formula(lines)
+      and result.size == lines.size
+      and every i in 0..lines.size { result[i].is_for(book, lines[i]) }
+  }
 
   place = blend.place
   :formula(ingredients) = blend.makeup

@@ -1,8 +1,9 @@
 // Works out all that's printed, from the book and what the blender asked for.
-import ./assessment { Assessment }
+import ./assessment { Assessment, keeps }
 import ./book { Book, Mistake }
 import ./expansion { Fractions }
-import ./formula
+import ./formula { exact_mass, is_name_for }
+import ./meaning { lacks_data }
 import ./names { Name }
 import ./quantities { Amount }
 import ./room { Room }
@@ -31,6 +32,32 @@ pub fn Plan.new(book: Book, name: Name, batch: Amount, oil: Name? = none) -> Pla
       and result.assessment.levels.map(level => level.limit) == book.limits.values()
   }
 
+  // **The sheet is the formula of the blend that was asked for.**
+  claim if succeeds {
+    book.entries.get(name.key) is some(entry)
+      and result.blend == entry.name
+      and entry.makeup is :formula(ingredients)
+      and result.assessment.sheet.follows(ingredients.map(line => exact_mass(book, line)))
+      and result.lines.size == ingredients.size
+      and every i in 0..ingredients.size { is_name_for(book, ingredients[i].name, result.lines[i]) }
+  }
+
+  // **The levels are those of the sheet's own lines.** Python's arithmetic is only tested.
+  claim if succeeds {
+    any Fractions.expand(traced, _) returned shares {
+      traced.is_of(book, result.lines)
+        and result.assessment.levels.map(level => level.shares) == shares
+    }
+  }
+
+  // **A blend that lacks data never passes,** and any other does if it keeps its limits.
+  claim if succeeds and result.assessment.passes() returns is_passed {
+    is_passed
+      == (not lacks_data(book, name.key) and every level in result.assessment.levels {
+        keeps(result.assessment.sheet, level.shares, level.limit)
+      })
+  }
+
   // No percentage is hiding in a name, where it would keep a substance from its limit.
   claim if succeeds { not book.has_stray_percentage() }
 
@@ -46,11 +73,15 @@ pub fn Plan.new(book: Book, name: Name, batch: Amount, oil: Name? = none) -> Pla
 
   blend = formula.find(book, name)
   portions = formula.portions(book, blend)
-  sheet = Sheet.weigh(portions.map(portion => portion.mass), batch, resolution)
+  masses = portions.map(portion => portion.mass)
+  prove blend.makeup is :formula(ingredients)
+    and masses == ingredients.map(line => exact_mass(book, line))
+  sheet = Sheet.weigh(masses, batch, resolution)
     else fail Mistake { message: "the batch isn't a whole number of the scale's steps" }
 
   lines = portions.map(portion => portion.name)
   trace = Trace.of(book, lines)
+  proof meaning.lacks_data_by_parts(book, name.key)
   assessment = Assessment(sheet, trace, limits, Fractions.expand(trace, limits.size))
   addition = oil.map(chosen => Addition(book, assessment, chosen))
 

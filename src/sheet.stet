@@ -13,6 +13,14 @@ pub type Sheet {
   claim @weights.sum(weight => weight.units) == @batch.units
   claim every weight in @weights { weight >= 0 and weight.units % @resolution.units == 0 }
 
+// Whether each weight is less than one step from its exact share of these masses.
+pub spec fn Sheet.follows(self, masses: [Int]) -> Bool {
+  @weights.size == masses.size and every i in 0..masses.size {
+    (@weights[i].units * masses.sum() - @batch.units * masses[i]).abs()
+      < @resolution.units * masses.sum()
+  }
+}
+
 // Rounds every weight down, and gives the steps that are left over to the lines that lost the most.
 // Returns none if the scale can't show the batch's weight.
 pub fn Sheet.weigh(masses: [Mass], batch: Amount, resolution: Amount) -> Sheet? {
@@ -22,13 +30,8 @@ pub fn Sheet.weigh(masses: [Mass], batch: Amount, resolution: Amount) -> Sheet? 
     sheet.batch == batch and sheet.resolution == resolution and sheet.weights.size == masses.size
   }
 
-  // **The formula is followed.** Each weight is less than one step from its exact share.
-  claim if result is some(sheet) {
-    every i in 0..masses.size {
-      (sheet.weights[i].units * masses.sum() - batch.units * masses[i]).abs()
-        < resolution.units * masses.sum()
-    }
-  }
+  // **The formula is followed.**
+  claim if result is some(sheet) { sheet.follows(masses) }
 
   if batch.units % resolution.units != 0 { return none }
   steps = decimal.split_by_weights(batch.units / resolution.units, masses)

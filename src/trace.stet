@@ -1,6 +1,6 @@
 // Follows names through the book, to find all that some ingredients are made of.
 import ./book { Book, Constituent, Entry, Mistake }
-import ./formula { Mass, weighs }
+import ./formula { Mass, exact_mass }
 import ./meaning {
   Depth, has_part, is_bottle, is_limit_on, is_substance, lacks_data, lacks_data_within,
 }
@@ -44,7 +44,7 @@ spec fn has_its_lines(book: Book, item: Item, earlier: [Item]) -> Bool {
     :formula(lines) => item.contents is :formula(parts)
       and parts.size == lines.size
       and every i in 0..lines.size {
-        weighs(book, lines[i], parts[i].mass)
+        parts[i].mass == exact_mass(book, lines[i])
           and is_at(earlier, parts[i].item, lines[i].name.key, false)
       }
   }
