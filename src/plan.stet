@@ -58,6 +58,26 @@ pub fn Plan.new(book: Book, name: Name, batch: Amount, oil: Name? = none) -> Pla
       })
   }
 
+  // **The room is for the oil that was chosen,** on top of this sheet.
+  claim if succeeds { (result.addition is none) == (oil is none) }
+  claim if succeeds and oil is some(chosen) and result.addition is some(addition) {
+    is_name_for(book, chosen, addition.oil)
+      and any Fractions.expand(traced, _) returned shares {
+        traced.is_of(book, [addition.oil])
+          and addition.room.is_safe(result.assessment, shares)
+          and addition.room.is_all(result.assessment, shares)
+      }
+  }
+
+  // **Room is given** unless the blend fails or the oil lacks data.
+  claim if succeeds
+      and result.addition is some(addition)
+      and result.assessment.passes() returns is_passed {
+    (addition.room is :blend_fails) == not is_passed
+      and (addition.room is :oil_lacks_data(_))
+        == (is_passed and lacks_data(book, addition.oil.key))
+  }
+
   // No percentage is hiding in a name, where it would keep a substance from its limit.
   claim if succeeds { not book.has_stray_percentage() }
 

@@ -27,6 +27,28 @@ spec fn keeps_all_after(steps: Int, assessment: Assessment, oil: [Shares]) -> Bo
   }
 }
 
+// Unlike an Int in an `every`, this has no upper limit, and nor has the room.
+spec data Steps { count: Int }
+
+// Whether the room, and any smaller amount, keeps every limit.
+pub spec fn Room.is_safe(self, assessment: Assessment, oil: [Shares]) -> Bool {
+  every steps: Steps {
+    if steps.count >= 0
+        and (self is :unlimited or (self is :up_to(most) and steps.count <= most.steps.value())) {
+      keeps_all_after(steps.count, assessment, oil)
+    }
+  }
+}
+
+// Whether one more step breaks the limit that's named.
+pub spec fn Room.is_all(self, assessment: Assessment, oil: [Shares]) -> Bool {
+  :up_to(most) = self else return true
+  level = assessment.levels.get(most.limit) else return false
+  shares = oil.get(most.limit) else return false
+  most.steps.value() >= 0
+    and not keeps_after(most.steps.value() + 1, level, assessment.sheet, shares)
+}
+
 // The trace's one root is the oil, and `oil` has its shares for each of the assessment's limits.
 pub fn Room.find(assessment: Assessment, trace: Trace, oil: [Shares]) -> Room {
   require oil.size == assessment.levels.size, oil.all(shares => shares.parts.size == 1)
@@ -34,25 +56,8 @@ pub fn Room.find(assessment: Assessment, trace: Trace, oil: [Shares]) -> Room {
   claim (result is :oil_lacks_data(_))
     == (assessment.passes() and any item in trace.items { item.contents is :no_data })
 
-  // **The room is safe,** and so is any smaller amount.
-  claim every steps: Int {
-    if steps >= 0
-        and (result is :unlimited or (result is :up_to(most) and steps <= most.steps.value())) {
-      keeps_all_after(steps, assessment, oil)
-    }
-  }
-
-  // **There's no more room.** One more step breaks the limit that's named.
-  claim if result is :up_to(most) {
-    most.steps.value() >= 0
-      and most.limit < oil.size
-      and not keeps_after(
-        most.steps.value() + 1,
-        assessment.levels[most.limit],
-        assessment.sheet,
-        oil[most.limit],
-      )
-  }
+  // **The room is safe, and there's no more.**
+  claim result.is_safe(assessment, oil) and result.is_all(assessment, oil)
 
   if not assessment.passes() { return :blend_fails }
   without_data = trace.without_data()
@@ -60,10 +65,10 @@ pub fn Room.find(assessment: Assessment, trace: Trace, oil: [Shares]) -> Room {
 
   var lowest: Ceiling? = none
   for limit, level in assessment.levels {
-    invariant every steps: Int {
-      if steps >= 0 and is_under(steps, lowest) {
+    invariant every steps: Steps {
+      if steps.count >= 0 and is_under(steps.count, lowest) {
         every i in 0..limit {
-          keeps_after(steps, assessment.levels[i], assessment.sheet, oil[i])
+          keeps_after(steps.count, assessment.levels[i], assessment.sheet, oil[i])
         }
       }
     }
@@ -87,10 +92,10 @@ fn most_steps(level: Level, sheet: Sheet, oil: Shares) -> Integer? {
     most.value() >= 0 and not keeps_after(most.value() + 1, level, sheet, oil)
   }
 
-  claim every steps: Int {
-    if steps >= 0 {
-      keeps_after(steps, level, sheet, oil)
-        == if result is some(most) { steps <= most.value() } else { true }
+  claim every steps: Steps {
+    if steps.count >= 0 {
+      keeps_after(steps.count, level, sheet, oil)
+        == if result is some(most) { steps.count <= most.value() } else { true }
     }
   }
 
@@ -101,8 +106,9 @@ fn most_steps(level: Level, sheet: Sheet, oil: Shares) -> Integer? {
   excess =
     oil.parts[0].to_integer().mul_int(hundred_percent).sub(whole.mul_int(level.limit.most.units))
   step_cost = excess.mul(level.shares.whole.to_integer()).mul_int(sheet.resolution.units)
-  prove every steps: Int {
-    keeps_after(steps, level, sheet, oil) == (steps * step_cost.value() <= slack.value())
+  prove every steps: Steps {
+    keeps_after(steps.count, level, sheet, oil)
+      == (steps.count * step_cost.value() <= slack.value())
   }
 
   if step_cost.compare(Integer.from_int(0)) <= 0 { return none }
