@@ -44,6 +44,24 @@ fn report_mistake(mistake: Mistake) -> u8 {
 }
 
 fn main() -> u8 {
+  // The plan is for the blend, the batch and the oil on the command line.
+  claim before Plan.new(_, name, batch, oil) {
+    any cli.read<Options>(_, _, _, _, _) returned asked {
+      name == Name(asked.make)
+        and batch == asked.batch
+        and oil == asked.more.map(typed => Name(typed))
+    }
+  }
+
+  // **Only a blend that passes exits with 0,** and only once its report has been written. The
+  // exception is for --help.
+  claim if result == 0 {
+    cli.read<Options> failed _
+      or any Plan.new(_, _, _, _) returned made {
+        made.assessment.passes() and io.printed() == report.text(made)
+      }
+  }
+
   options = cli.read<Options>("blend") catch e { return cli.report(e) }
   planned = make_plan(options) catch mistake { return report_mistake(mistake) }
 

@@ -1,7 +1,7 @@
 // Words what's printed.
 import big { Integer }
 import unicode
-import ./assessment { Assessment, Level, hundred_percent, load_from }
+import ./assessment { Assessment, Level, exact_load, hundred_percent, keeps, load_from }
 import ./binding
 import ./plan { Plan, Unmatched }
 import ./quantities { Millionths }
@@ -44,11 +44,19 @@ fn grams(weight: Millionths, sheet: Sheet) -> Text {
   steps_in_grams(Integer.from_int(weight.units / sheet.resolution.units), sheet)
 }
 
-// Writes `part / whole` as a percentage. It's rounded up, so that nothing is ever understated.
-fn percent(part: Integer, whole: Integer, places: Int) -> Text {
-  count = part.mul_int(10.pow(places + 2)).div_rounded(whole, :ceiling)
+// Returns `part / whole` as a percentage, in units of its last decimal place.
+fn percent_units(part: Integer, whole: Integer, places: Int) -> Integer {
+  // **Nothing is understated,** or overstated by as much as one unit.
+  claim if whole.value() > 0 {
+    0 <= result.value() * whole.value() - part.value() * 10.power(places + 2) < whole.value()
+  }
+
+  part.mul_int(10.pow(places + 2)).div_rounded(whole, :ceiling)
     else panic("a percentage of nothing")
-  "{fixed_point(count, places)}%"
+}
+
+fn percent(part: Integer, whole: Integer, places: Int) -> Text {
+  "{fixed_point(percent_units(part, whole, places), places)}%"
 }
 
 fn indented_table(rows: [List<Text>], alignments: [unicode.Align]) -> Text {
@@ -77,10 +85,21 @@ fn level_places(levels: [Level]) -> Int {
   max(4, found.map(level => places_in(level.limit.most.text())).max() else 0)
 }
 
-fn limit_used(level: Level, sheet: Sheet) -> Text {
-  if level.limit.most == 0 { return "banned" }
+// Returns how much of a limit is used, in tenths of a percent.
+fn tenths_used(level: Level, sheet: Sheet) -> Integer {
+  require level.limit.most > 0
+
+  // **More than 100% is shown as used** exactly when the limit is broken.
+  claim if level.load.value() == exact_load(sheet, level.shares) {
+    (result.value() > 1_000) == not keeps(sheet, level.shares, level.limit)
+  }
+
   allowed = level.full_load(sheet).mul_int(level.limit.most.units)
-  percent(level.load.mul_int(hundred_percent), allowed, 1)
+  percent_units(level.load.mul_int(hundred_percent), allowed, 1)
+}
+
+fn limit_used(level: Level, sheet: Sheet) -> Text {
+  if level.limit.most == 0 { "banned" } else { "{fixed_point(tenths_used(level, sheet), 1)}%" }
 }
 
 fn levels(assessment: Assessment) -> Text {
@@ -151,6 +170,8 @@ fn room_left(plan: Plan) -> Text {
 }
 
 fn verdict(assessment: Assessment) -> Text {
+  claim result.starts_with(if assessment.passes() { "PASS" } else { "FAIL" })
+
   if assessment.passes() { return "PASS: every limit is kept.\n" }
 
   var reasons = ""
