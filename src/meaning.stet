@@ -76,21 +76,9 @@ pub proof fn lacks_data_by_parts(book: Book, key: Text) {
     == ((book.entries.get(key) is some(entry) and entry.makeup is :no_data)
       or any part, _ in book.entries { has_part(book, key, part) and lacks_data(book, part) })
 
-  prove if lacks_data_within(book, key, 0) { lacks_data(book, key) } by {
-    lacks_data_at(book, key, Depth { levels: 0 })
-  }
-
   prove every part, _ in book.entries {
     if has_part(book, key, part) and lacks_data(book, part) { lacks_data(book, key) }
   } by {
     lack_spreads(book, key, part)
-  }
-
-  prove every part, _ in book.entries {
-    every depth: Depth {
-      if lacks_data_within(book, part, depth.levels - 1) { lacks_data(book, part) }
-    }
-  } by {
-    lacks_data_at(book, part, Depth { levels: depth.levels - 1 })
   }
 }

@@ -113,8 +113,5 @@ fn most_steps(level: Level, sheet: Sheet, oil: Shares) -> Integer? {
 
   if step_cost.compare(Integer.from_int(0)) <= 0 { return none }
   division = slack.div_rem_floor(step_cost) else panic("the cost is positive")
-  spec too_many = division.quotient.value() + 1
-  prove too_many * step_cost.value() > slack.value()
-  prove keeps_after(too_many, level, sheet, oil) == (too_many * step_cost.value() <= slack.value())
   division.quotient
 }

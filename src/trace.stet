@@ -82,13 +82,6 @@ proof fn lack_is_traced(book: Book, items: [Item], position: Int, key: Text, dep
   decreases position
   claim has_no_data(items)
 
-  prove has_its_lines(book, items[position], items[..position])
-  prove every part, _ in book.entries {
-    if has_part(book, key, part) {
-      any at in 0..position { is_at(items, at, part, false) }
-    }
-  }
-
   prove every at in 0..position {
     if items[at].contents is not :substance and lacks_data_within(book, items[at].key, depth - 1) {
       has_no_data(items)
@@ -184,8 +177,10 @@ fn Tracer.trace(edit self, book: Book, root: Entry) -> Size {
   var path: List<Visit> = [Visit { key: root.name.key, pending: parts_of(book, root).reversed() }]
   var started = Set.of([root.name.key])
   while not @entries.has(root.name.key) {
+    // Items are only ever added, and each says what the book does.
     invariant @is_sound(book) and (old @items).is_prefix_of(@items)
-    invariant if has_no_data(@items) { has_no_data(old @items) or lacks_data(book, root.name.key) }
+
+    // The path leads down from the root, so data that's missing on it is missing from the root.
     invariant every each in path {
       (if lacks_data(book, each.key) { lacks_data(book, root.name.key) })
         and every part in each.pending { has_part(book, each.key, part) }
@@ -201,11 +196,7 @@ fn Tracer.trace(edit self, book: Book, root: Entry) -> Size {
 
       path.push(Visit { key, pending: parts_of(book, book.entries[key]).reversed() })
     } else {
-      prove if book.entries.get(visit.key)?.makeup is some(:no_data) {
-        lacks_data(book, visit.key)
-      } by {
-        meaning.lacks_data_at(book, visit.key, Depth { levels: 0 })
-      }
+      prove if book.entries.get(visit.key)?.makeup is some(:no_data) { lacks_data(book, visit.key) }
 
       @add_entry(book, book.entries[visit.key])
       _ = path.pop()
@@ -274,11 +265,7 @@ fn Tracer.declare(edit self, book: Book, listed: [Constituent]) -> List<Declared
   claim declares(book, result, listed, @items) and has_no_data(@items) == has_no_data(old @items)
 
   var parts = List<Declared>()
-  for at, each in listed {
-    invariant @is_sound(book) and (old @items).is_prefix_of(@items)
-    invariant declares(book, parts, listed[..at], @items)
-    invariant has_no_data(@items) == has_no_data(old @items)
-
+  for each in listed {
     item = if means_entry(book, each) {
       @entries[each.name.key]
     } else {
