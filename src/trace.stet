@@ -1,4 +1,6 @@
 // Follows names through the book, to find all that some ingredients are made of.
+part trace_rules
+
 import ./book { Book, Constituent, Entry, Mistake }
 import ./formula { Mass, exact_mass }
 import ./meaning {
@@ -19,85 +21,13 @@ pub data Item { name: Text, key: Text, limit: Size?, contents: Contents }
 // Each item is listed once, after all that it's made of. `roots` are those that were asked for.
 pub data Trace { items: List<Item>, roots: List<Size> }
 
-// Whether the item at a position has this name, and is a substance or else an entry of the book.
-spec fn is_at(items: [Item], position: Int, key: Text, as_substance: Bool) -> Bool {
-  items.get(position) is some(item)
-    and item.key == key
-    and (item.contents is :substance) == as_substance
-}
-
-// Whether there's a part for each of a supplier's lines, at the top of its range.
-spec fn declares(book: Book, parts: [Declared], listed: [Constituent], items: [Item]) -> Bool {
-  parts.size == listed.size and every i in 0..listed.size {
-    parts[i].top == listed[i].range.top
-      and is_at(items, parts[i].item, listed[i].name.key, is_substance(book, listed[i].name.key))
-  }
-}
-
-// Whether an item has each line that the book gives it, in order, as one of the earlier items.
-spec fn has_its_lines(book: Book, item: Item, earlier: [Item]) -> Bool {
-  entry = book.entries.get(item.key) else return false
-  match entry.makeup {
-    :no_data => item.contents is :no_data
-    :composition(listed) =>
-      item.contents is :composition(parts) and declares(book, parts, listed, earlier)
-    :formula(lines) => item.contents is :formula(parts)
-      and parts.size == lines.size
-      and every i in 0..lines.size {
-        parts[i].mass == exact_mass(book, lines[i])
-          and is_at(earlier, parts[i].item, lines[i].name.key, false)
-      }
-  }
-}
-
-// Whether an item says just what the book does. A bottle counts toward its limit by the substance
-// that it lists, and all else by its own weight.
-spec fn follows_book(book: Book, item: Item, earlier: [Item]) -> Bool {
-  if item.contents is :substance {
-    is_substance(book, item.key) and is_limit_on(book, item.key, item.limit)
-  } else if is_bottle(book, item.key) {
-    has_its_lines(book, item, earlier) and item.limit is none
-  } else {
-    has_its_lines(book, item, earlier) and is_limit_on(book, item.key, item.limit)
-  }
-}
-
-spec fn all_follow_book(book: Book, items: [Item]) -> Bool {
-  every at in 0..items.size { follows_book(book, items[at], items[..at]) }
-}
-
-pub spec fn Trace.is_of(self, book: Book, roots: [Name]) -> Bool {
-  all_follow_book(book, @items)
-    and @roots.size == roots.size
-    and every i in 0..roots.size { is_at(@items, @roots[i], roots[i].key, false) }
-}
-
-pub spec fn has_no_data(items: [Item]) -> Bool {
-  any item in items { item.contents is :no_data }
-}
-
-proof fn lack_is_traced(book: Book, items: [Item], position: Int, key: Text, depth: Int) {
-  require all_follow_book(book, items), is_at(items, position, key, false)
-  require lacks_data_within(book, key, depth)
-  decreases position
-  claim has_no_data(items)
-
-  prove every at in 0..position {
-    if items[at].contents is not :substance and lacks_data_within(book, items[at].key, depth - 1) {
-      has_no_data(items)
-    }
-  } by {
-    lack_is_traced(book, items, at, items[at].key, depth - 1)
-  }
-}
-
 pub fn Trace.of(book: Book, roots: [Name]) -> Trace {
   // **Nothing is left out,** however deep it lies, and every range counts at its top.
   claim if succeeds { result.is_of(book, roots) }
 
   // **Missing data is found** wherever a root has it, and nowhere else.
   claim if succeeds {
-    has_no_data(result.items) == any root in roots { lacks_data(book, root.key) }
+    has_missing_data(result.items) == any root in roots { lacks_data(book, root.key) }
   }
 
   var tracer = Tracer.new(book)
@@ -105,7 +35,7 @@ pub fn Trace.of(book: Book, roots: [Name]) -> Trace {
   for at, root in roots {
     invariant tracer.is_sound(book) and positions.size == at
     invariant every i in 0..at { is_at(tracer.items, positions[i], roots[i].key, false) }
-    invariant if has_no_data(tracer.items) {
+    invariant if has_missing_data(tracer.items) {
       any i in 0..at { lacks_data(book, roots[i].key) }
     }
 
@@ -114,7 +44,7 @@ pub fn Trace.of(book: Book, roots: [Name]) -> Trace {
 
   prove every i in 0..roots.size {
     every depth: Depth {
-      if lacks_data_within(book, roots[i].key, depth.levels) { has_no_data(tracer.items) }
+      if lacks_data_within(book, roots[i].key, depth.levels) { has_missing_data(tracer.items) }
     }
   } by {
     lack_is_traced(book, tracer.items, positions[i], roots[i].key, depth.levels)
@@ -164,8 +94,8 @@ type Visit { key: Text, pending: List<Text> }
 // own, so that blends can nest to any depth.
 fn Tracer.trace(edit self, book: Book, root: Entry) -> Size {
   proved require @is_sound(book) and book.entries.get(root.name.key) == root
-  claim if succeeds and has_no_data(@items) {
-    has_no_data(old @items) or lacks_data(book, root.name.key)
+  claim if succeeds and has_missing_data(@items) {
+    has_missing_data(old @items) or lacks_data(book, root.name.key)
   }
 
   claim if succeeds {
@@ -246,7 +176,9 @@ fn means_entry(book: Book, constituent: Constituent) -> Bool {
 fn Tracer.add_entry(edit self, book: Book, entry: Entry) {
   proved require @is_sound(book) and book.entries.get(entry.name.key) == entry
   claim if succeeds { @is_sound(book) and (old @items).is_prefix_of(@items) }
-  claim if succeeds and has_no_data(@items) { has_no_data(old @items) or entry.makeup is :no_data }
+  claim if succeeds and has_missing_data(@items) {
+    has_missing_data(old @items) or entry.makeup is :no_data
+  }
 
   contents: Contents = match entry.makeup {
     :no_data => :no_data
@@ -262,7 +194,8 @@ fn Tracer.add_entry(edit self, book: Book, entry: Entry) {
 fn Tracer.declare(edit self, book: Book, listed: [Constituent]) -> List<Declared> {
   proved require @is_sound(book)
   claim @is_sound(book) and (old @items).is_prefix_of(@items)
-  claim declares(book, result, listed, @items) and has_no_data(@items) == has_no_data(old @items)
+  claim declares(book, result, listed, @items)
+    and has_missing_data(@items) == has_missing_data(old @items)
 
   var parts = List<Declared>()
   for each in listed {
@@ -283,7 +216,7 @@ fn Tracer.add_substance(edit self, book: Book, name: Name) -> Size {
   claim @is_sound(book)
     and (old @items).is_prefix_of(@items)
     and is_at(@items, result, name.key, true)
-  claim has_no_data(@items) == has_no_data(old @items)
+  claim has_missing_data(@items) == has_missing_data(old @items)
 
   if @substances.get(name.key) is some(position) { return position }
   @add(book, Item {
