@@ -78,31 +78,47 @@ The book is one or more UTF-8 text files, in any order. example/ has one, with m
   "Limited, but" lines.
 
 ## What's proved
-For every input:
-- The sheet's weights add up to exactly the batch, and the scale can show each. Each is less than
-  one step from its exact share of the formula's weight.
+The proofs start from the book as it was read, and are about the runs that make a sheet. They don't
+say that a good book gets one. `stet prove --list-claims` lists the claims.
 
-Given the names that were read from the book:
+For every book:
+- The sheet is for the blend and the batch on the command line, and the book's scale. It has each
+  line of that blend's formula, in order.
+- Its weights add up to exactly the batch, and the scale can show each. Each is less than one step
+  from its exact share of the formula's weight, with ml turned into grams by that ingredient's density.
+- The trace that Python is given has all that's in the sheet's lines, at any depth and by every route.
+  Each base has its formula's weights, each supplier's range is at its top, and each name counts toward
+  its own limit. The same goes for the chosen oil's trace.
+- A blend never passes if it has a material with no composition data, at any depth, in a base or
+  under a supplier's mixture. No other blend is failed for missing data.
 - No sheet is made if a limit or a supplier's line has a name with a % in it, unless the book
   describes a material or a blend of that name. The check for this refuses no other book.
+- The verdict begins with PASS if the blend passes, and otherwise with FAIL. Apart from a request such
+  as `--help`, it exits with 0 only if the blend passes and its report was written.
 
-And given what was traced, and what Python says is in each line of the sheet and in the oil:
-- A blend passes exactly when the sheet's weights keep every limit in the book, and no material that
-  was traced lacks composition data.
+And given what Python adds up from those traces:
+- A blend that has all its data passes exactly when the sheet's weights keep every limit in the book.
 - Of the limits on things that are in the blend, none has more of its allowance used than the one
   that binds first.
-- Adding the room, or any smaller number of the scale's steps, keeps every limit. One more step
-  breaks the limit that's named. No room is given if the blend fails or the oil lacks data.
+- Adding the room for the chosen oil, or any smaller number of the scale's steps, keeps every limit.
+  One more step breaks the limit that's named. Room is given unless the blend fails or the oil lacks
+  data.
+- Percentages are rounded up, by less than one in their last place. For a limit above 0, the figure
+  for "Used" is over 100% exactly when that limit is broken.
 
 ## What's only tested
-- Reading the book, which includes telling a range from a name and giving a mistake's line.
-- Turning ml into grams.
-- Tracing, which includes finding the materials that lack data and taking the top of each range.
+- Reading the book's files, which includes finding the top in a range's text, telling a range from a
+  name, matching names whatever their case, and giving a mistake's line.
+- That a good book isn't refused, and that a circle of blends is.
 - The Python (src/expansion.py), which adds up the routes in exact fractions. The shape of its answer
   is checked on every call, but not its values. It runs in a sandbox, without your files or the network.
-- Passing one step's results to the next, the printed text and the exit code.
+- The printed text: writing each figure and name in its place, the "comes from" rows, and the lists of
+  names that lack data or matched nothing.
+- Which lines get the steps that rounding leaves over, and the exit codes other than 0.
 
-Besides examples, the printed report is compared on generated books with a plain model that uses no
-Python (src/model.tests). Generated ranges have to count at their top or be refused, and generated
-names with a % have to be described. test/large.sh runs a book of 3,000 materials, and one nested
-50,000 deep.
+Besides examples, every table and list in the report is compared on generated books with a plain model
+that uses no Python (src/model.tests). Those books have three files, scales from 0.000001 g to 10 g,
+percentages of up to nine places, bottles that list themselves, limits on bases and missing data under
+suppliers' mixtures. Each is also tried with its limits right at the blend's levels, and with one a
+hair below. Generated ranges have to count at their top or be refused, and generated names with a %
+have to be described. test/large.sh runs a book of 3,000 materials, and one nested 50,000 deep.
