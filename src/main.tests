@@ -363,3 +363,15 @@ test "a name with a % has to be described, in any place, and no other name does"
     }
   })
 }
+
+test "a name pasted with an invisible character or another hyphen keeps its limit" with scenarios {
+  (declared, limited) = each(
+    ("euge\u{ad}nol", "eugenol"),
+    ("eugenol", "eugenol\u{200b}"),
+    ("alpha\u{2011}ionone", "alpha-ionone"),
+  )
+  book = carnation.replace("88% eugenol", "88% {declared}").replace("5% eugenol", "5% {limited}")
+  blend(book, "--make Carnation --batch 30", run => {
+    expect run.exit_code == 1 and run.stdout.contains("  3.1376%   0.5%  627.6%  OVER\n")
+  })
+}
