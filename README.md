@@ -59,6 +59,10 @@ The book is one or more UTF-8 text files, in any order. example/ has one, with m
 
 - Case and spacing don't matter in names, but spelling does. Read the report's lines that begin
   "Declared, but" and "Limited, but", which list the names that matched nothing.
+- Invisible characters don't matter in a name, and nor does the kind of dash or quotation mark, or
+  whether a character is wide, raised or lowered. So a name that's pasted with a soft hyphen in it
+  matches the one that you typed, and `Δ³–carene` is `Δ3-carene`. A letter from another alphabet,
+  such as a Cyrillic е, is a different spelling.
 - If a `contains` line names a material or a blend, that's traced too. The exception is a bottle of
   one substance that lists itself, as in `material Geraniol` with `contains 97-99% geraniol`. Other
   suppliers' geraniol is then just the substance, without that bottle's impurities.

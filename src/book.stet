@@ -157,8 +157,9 @@ fn Book.set_resolution(edit self, text: Str) {
 
 fn read_limit(text: Str, place: Place) -> Limit {
   measure = Measure.split(text)
-  if read_percent(measure.number) is some(most) and measure.unit == "%" and measure.name != "" {
-    return Limit { name: Name(measure.name), most, place }
+  name = Name(measure.name)
+  if read_percent(measure.number) is some(most) and measure.unit == "%" and name.key != "" {
+    return Limit { name, most, place }
   }
 
   fail bad("expected a line like 'limit 0.5% eugenol', from 0 to 100% in up to 9 places")
@@ -197,13 +198,14 @@ fn without_bottom_sign(text: Str) -> Text {
 fn read_constituent(text: Str, place: Place) -> Constituent {
   plain = without_bottom_sign(text)
   measure = Measure.split(plain)
+  name = Name(measure.name)
 
   // A hyphen after a percentage begins a top, so it can't begin the name.
   if Range.read(measure.number) is some(range)
       and measure.unit == "%"
-      and measure.name != ""
+      and name.key != ""
       and not measure.name.starts_with("-") {
-    return Constituent { name: Name(measure.name), range, place }
+    return Constituent { name, range, place }
   }
 
   fail bad("expected a line like 'contains 72-88% eugenol', from 0 to 100% in up to 9 places")
@@ -235,10 +237,11 @@ fn Entry.add_constituent(edit self, text: Str, place: Place) {
 
 fn read_ingredient(line: Str, place: Place) -> Ingredient {
   measure = Measure.split(line)
+  name = Name(measure.name)
   if read_amount(measure.number) is some(amount)
       and Unit.from_name(measure.unit) is some(unit)
-      and measure.name != "" {
-    return Ingredient { name: Name(measure.name), amount, unit, place }
+      and name.key != "" {
+    return Ingredient { name, amount, unit, place }
   }
 
   fail bad("expected a line like '2.5 g Rose' or '3 ml Rose', with {amount_rule}")

@@ -64,6 +64,6 @@ test "no invisible character makes a different name, wherever it is" {
 }
 
 test "a name that can't be seen is no name" {
-  line = each("limit 1%", "material m;contains 1%", "material", "blend")
+  line = each("limit 1%", "material m;contains 1%", "blend a;1 g", "material", "blend")
   expect book_of("{line} {each(unseen)}") fails Mistake { .. }
 }
