@@ -375,3 +375,10 @@ test "a name pasted with an invisible character or another hyphen keeps its limi
     expect run.exit_code == 1 and run.stdout.contains("  3.1376%   0.5%  627.6%  OVER\n")
   })
 }
+
+test "a pasted percent sign or hyphen doesn't hide eugenol in a name" with scenarios {
+  text = each("5% citral, 80\u{ff05}", "72% \u{2010} 88")
+  blend(carnation.replace("72-88%", text), "--make Carnation --batch 30", run => {
+    expect run.exit_code == 2 and run.stdout == "" and run.stderr.starts_with("blend: book:5: ")
+  })
+}
