@@ -45,9 +45,14 @@ pub fn Book.unmatched_limits(self) -> List<Text> {
   @limits.values().filter(limit => not known.has(limit.name.key)).map(limit => limit.name.text)
 }
 
-// Whether a name has a % that only a slip could have put there, as in "to 88% eugenol".
+// Whether a name has a % that only a slip could have put there, as in "to 88% eugenol". The sign
+// may be the plain, the wide, the small or the Arabic one.
 spec fn Book.is_stray(self, name: Name) -> Bool {
-  name.text.has('%') and not @entries.has(name.key)
+  not @entries.has(name.key)
+    and (name.text.contains("%")
+      or name.text.contains("\u{ff05}")
+      or name.text.contains("\u{fe6a}")
+      or name.text.contains("\u{66a}"))
 }
 
 pub spec fn Book.has_stray_percentage(self) -> Bool {

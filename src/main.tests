@@ -311,6 +311,7 @@ table Word | text: Str {
   sign     | "%"
   percent  | "88%"
   aside    | "(1%)"
+  wide     | "88\u{ff05}"
 }
 
 type Words = List<Word> where 1 <= it.size <= 4
@@ -356,7 +357,7 @@ test "a name with a % has to be described, in any place, and no other name does"
   texts = [first, second].map(text => text.replace(";", "\n"))
   scenarios.run(main, autostart: false, files: [("first", texts[0]), ("second", texts[1])], () => {
     run = run_command("first second --make Mix --batch 1")
-    if name.has('%') and not is_described {
+    if (name.has('%') or words.has(:wide)) and not is_described {
       expect run.exit_code == 2 and run.stdout == "" and run.stderr.starts_with("blend: {place}: ")
     } else {
       expect run.exit_code == 0 and run.stderr == ""

@@ -52,7 +52,10 @@ test "a book with no limits is refused" {
   expect passes("scale 1 g;blend a;1 g m", 1) fails Mistake { .. }
 }
 
-const joiners: List<Text> = ["-", "to", "–", "−", ",", "/", " ", "- about", "citral,"]
+// The last has an invisible character before its hyphen.
+const dashes: List<Text> = ["-", "\u{2010}", "\u{2011}", "–", "—", "−", "\u{ff0d}", "\u{200b}-"]
+const other_joiners: List<Text> = ["to", ",", "/", " ", "- about", "citral,"]
+const percent_signs: List<Text> = ["%", "\u{ff05}", "\u{fe6a}", "\u{66a}"]
 const substances: List<Text> = ["y", "methyl y", "2-y", "(-)-y", "y 10% in oil"]
 
 test "a range counts at its top toward the named substance, or the book is refused" (
@@ -64,12 +67,12 @@ test "a range counts at its top toward the named substance, or the book is refus
   set_time_limit(120s)
 
   gaps = has_space.map(is_there => if is_there { " " } else { "" })
-  joiner = each(joiners)
+  joiner = each(dashes + other_joiners)
   substance = substances[pick % substances.size]
   bottom_sign = each("%", "")
 
   // After any other joiner, a top with no % is only a stray word.
-  top_sign = if joiner == "-" { each("%", "") } else { "%" }
+  top_sign = each(if dashes.has(joiner) { percent_signs + [""] } else { percent_signs })
   range = "{bottom}{gaps[0]}{bottom_sign}{gaps[1]}{joiner}{gaps[2]}{top}{gaps[3]}{top_sign}"
   book = "material n;contains {range} {substance};scale 1 g;blend a;1 g n;"
     + "material y 10% in oil;contains nothing restricted;limit "
