@@ -31,8 +31,8 @@ None.
   mistake, even in a comment, since it would hide what follows it.
 - One mistake is reported at a time. A name with a stray % is looked for once every line has been
   read, in the limits and then in the materials.
-- A name on a `contains` line can't begin with a hyphen, even after a whole range, as in
-  `contains 72-88% - eugenol`.
+- A name on a `contains` line can't begin with any kind of dash, even after a whole range, as in
+  `contains 72-88% - eugenol`. A range needs the keyboard's hyphen and %, so `72–88%` is a mistake.
 - Rounding takes every weight down to a step of the scale, and gives the steps left over to the lines
   that lost the most, or the earlier of a tie. It isn't steered to get under a limit.
 - A name that's in a formula twice gets two lines on the sheet.

@@ -73,7 +73,7 @@ The book is one or more UTF-8 text files, in any order. example/ has one, with m
 - Otherwise, a name on a `contains` or `limit` line may have a % in it only if the book describes a
   material or a blend of that name, such as `Oakmoss 10% in DPG`. That may be earlier or later, in any
   file. So `contains 72% to 88% eugenol`, `contains 5% citral, 80% eugenol` and
-  `limit 0.5% - 1% eugenol` are mistakes.
+  `limit 0.5% - 1% eugenol` are mistakes. That goes for the signs ％, ﹪ and ٪ too.
 - Those mistakes stop the run even if the blend doesn't reach the line. It exits with 2, prints
   nothing on standard output, and gives the file and line on standard error.
 - **Other stray words can't be told from the name, so they become part of it.**

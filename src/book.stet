@@ -74,8 +74,10 @@ pub fn Book.check_names(self) {
   }
 }
 
+const percent_signs: List<Text> = ["%", "\u{ff05}", "\u{fe6a}", "\u{66a}"]
+
 fn Book.check_name(self, name: Name, place: Place) {
-  if name.text.has('%') and not @entries.has(name.key) {
+  if percent_signs.any(sign => name.text.contains(sign)) and not @entries.has(name.key) {
     fail Mistake {
       message: "the name '{name.text}' has a %, but no material or blend is called that",
       place,
@@ -205,11 +207,11 @@ fn read_constituent(text: Str, place: Place) -> Constituent {
   measure = Measure.split(plain)
   name = Name(measure.name)
 
-  // A hyphen after a percentage begins a top, so it can't begin the name.
+  // A hyphen after a percentage begins a top, so no kind of dash can begin the name.
   if Range.read(measure.number) is some(range)
       and measure.unit == "%"
       and name.key != ""
-      and not measure.name.starts_with("-") {
+      and not name.key.starts_with("-") {
     return Constituent { name, range, place }
   }
 
