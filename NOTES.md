@@ -1,7 +1,23 @@
 # Notes
 
 ## Open questions
-None.
+In each of these a blend gets PASS today, and the spec doesn't say whether it should.
+
+- **Is `methyleugenol` the same as `methyl eugenol`?** Today it's another substance, with no limit,
+  and only the "Declared, but" line shows it. Spaces and hyphens in names could be ignored instead.
+  That would also merge names that you may mean to keep apart, such as `Base 1-2` and `Base 12`.
+- **Should a bottle that lists itself be traced when a supplier names it?** Say that Oakmoss has
+  `contains 100% oakmoss` and `contains <1% atranol`, and a mixture has `contains 20% oakmoss`. Today
+  the mixture has no atranol, though it would without the first line. Missing data under the bottle is
+  passed over too. Tracing it would also give rose oil the impurities of your bottle of geraniol. The
+  book could have a line that says which is meant.
+- **Should a limit on a base apply when that base is the blend being made?** Today it doesn't, and
+  the report doesn't mention that limit, so that you can mix a base that's limited to 1%. A formula
+  with just that base in it fails. The base could fail too, or the report could say that it's limited.
+- **Should "Declared, but with no limit" also list materials?** Today it leaves out a name that the
+  book describes, unless that's a bottle that lists itself. So if you stock `Methyleugenol`, and your
+  limit on `methyl eugenol` matches some other line, nothing in the report shows the two spellings.
+  Listing them would also name each carrier in a supplier's mixture.
 
 ## Rules that must always hold
 1. The weights on my sheet add up to exactly the batch weight, and my scale can show each of them.
@@ -35,6 +51,7 @@ None.
   `contains 72-88% - eugenol`. A range needs the keyboard's hyphen and %, so `72–88%` is a mistake.
 - Rounding takes every weight down to a step of the scale, and gives the steps left over to the lines
   that lost the most, or the earlier of a tie. It isn't steered to get under a limit.
+- If an option is given twice, as in `--make A --make B`, only the last counts.
 - A name that's in a formula twice gets two lines on the sheet.
 - A base that's measured in ml needs a density of its own, since volumes don't always add.
 - A limit on a base counts where that base is an ingredient, and not when it's the blend being made.

@@ -57,15 +57,17 @@ The book is one or more UTF-8 text files, in any order. example/ has one, with m
 | `density 1.05 g/ml` | Needed by a material or a blend that's measured in ml. |
 | `# a comment` | Needs a line of its own. |
 
-- Case and spacing don't matter in names, but spelling does. Read the report's lines that begin
-  "Declared, but" and "Limited, but", which list the names that matched nothing.
+- Case and extra spaces don't matter in names, but spelling does, and so does where the words break:
+  **`methyleugenol` doesn't count toward a limit on `methyl eugenol`.** Read the report's lines that
+  begin "Declared, but" and "Limited, but", which list the names that matched nothing.
 - Invisible characters don't matter in a name, and nor does the kind of dash or quotation mark, or
   whether a character is wide, raised or lowered. So a name that's pasted with a soft hyphen in it
   matches the one that you typed, and `Δ³–carene` is `Δ3-carene`. A letter from another alphabet,
   such as a Cyrillic е, is a different spelling.
 - If a `contains` line names a material or a blend, that's traced too. The exception is a bottle of
   one substance that lists itself, as in `material Geraniol` with `contains 97-99% geraniol`. Other
-  suppliers' geraniol is then just the substance, without that bottle's impurities.
+  suppliers' geraniol is then just the substance, without that bottle's impurities or missing data.
+  So don't have a natural such as oakmoss list itself, if other suppliers' mixtures name it.
 - A percentage can have nine decimal places, and any other number six.
 - On a `contains` line, a hyphen straight after the first percentage always begins the top of a
   range, with or without spaces. So `72% - 88%` and `72%-88%` mean exactly what `72-88%` means. If no
@@ -84,6 +86,10 @@ The book is one or more UTF-8 text files, in any order. example/ has one, with m
 ## What's proved
 The proofs start from the book as it was read, and are about the runs that make a sheet. They don't
 say that a good book gets one. `stet prove --list-claims` lists the claims.
+
+Two things are left out of all that follows. Where a supplier names a bottle that lists itself, the
+bottle's other lines aren't traced. And the blend that's being made doesn't count toward a limit on
+its own name.
 
 For every book:
 - The sheet is for the blend and the batch on the command line, and the book's scale. It has each
@@ -112,12 +118,12 @@ And given what Python adds up from those traces:
 
 ## What's only tested
 - Reading the book's files, which includes finding the top in a range's text, telling a range from a
-  name, matching names whatever their case, and giving a mistake's line.
+  name, matching names however they were typed, and giving a mistake's line.
 - That a good book isn't refused, and that a circle of blends is.
 - The Python (src/expansion.py), which adds up the routes in exact fractions. The shape of its answer
   is checked on every call, but not its values. It runs in a sandbox, without your files or the network.
-- The printed text: writing each figure and name in its place, the "comes from" rows, and the lists of
-  names that lack data or matched nothing.
+- The printed text: that it has every section, with each figure and name in its place, the "comes
+  from" rows, and the lists of names that lack data or matched nothing.
 - Which lines get the steps that rounding leaves over, and the exit codes other than 0.
 
 Besides examples, every table and list in the report is compared on generated books with a plain model
@@ -125,4 +131,6 @@ that uses no Python (src/model.tests). Those books have three files, scales from
 percentages of up to nine places, bottles that list themselves, limits on bases and missing data under
 suppliers' mixtures. Each is also tried with its limits right at the blend's levels, and with one a
 hair below. Generated ranges have to count at their top or be refused, and generated names with a %
-have to be described. test/large.sh runs a book of 3,000 materials, and one nested 50,000 deep.
+have to be described. Generated names with invisible characters, and with other forms of letters,
+dashes and quotes, have to share a limit just when they read the same. test/large.sh runs a book of
+3,000 materials, and one nested 50,000 deep.
