@@ -383,3 +383,37 @@ test "a pasted percent sign or hyphen doesn't hide eugenol in a name" with scena
     expect run.exit_code == 2 and run.stdout == "" and run.stderr.starts_with("blend: book:5: ")
   })
 }
+
+const rosy = """
+  scale 0.01 g
+  limit 0.01% methyl eugenol
+  material Rose otto
+    contains 0.8-2% methyleugenol
+  material Jojoba
+    contains nothing restricted
+  blend Rosy
+    1 g Rose otto
+    9 g Jojoba
+  """
+
+test "a supplier's methyleugenol counts toward the limit on methyl eugenol" with scenarios {
+  blend(rosy, "--make Rosy --batch 10", run => {
+    expect run.exit_code == 1
+    expect run.stdout == """
+      Rosy: 10.00 g, weighed to 0.01 g
+
+        Ingredient   Weigh  Scale reads
+        Rose otto   1.00 g       1.00 g
+        Jojoba      9.00 g      10.00 g
+
+        Restricted        Level  Limit     Used
+        methyl eugenol  0.2000%  0.01%  2000.0%  OVER
+
+      Binds first: methyl eugenol, which comes from
+        Rose otto  0.2000%
+
+      FAIL: over the limit for methyl eugenol.
+
+      """
+  })
+}
