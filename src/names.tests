@@ -67,3 +67,100 @@ test "a name that can't be seen is no name" {
   line = each("limit 1%", "material m;contains 1%", "blend a;1 g", "material", "blend")
   expect book_of("{line} {each(unseen)}") fails Mistake { .. }
 }
+
+table Symbol   | text: Str | is_digit: Bool {
+  one          | "1"       | true
+  raised_two   | "²"       | true
+  arabic_three | "\u{663}" | true
+  letter       | "e"       | false
+  comma        | ","       | false
+}
+
+// All that Unicode calls a dash, three more that look like one, and each space that can be in a
+// line.
+fn break_chars() -> List<Char> {
+  var chars: List<Char> = ['\u{2043}', '\u{2d7}', '\u{2796}', '\t']
+  for property in ["Dash", "Zs"] {
+    ranges = unicode.property_ranges(property) else panic("it's a property")
+    for range in ranges.chunks(2) {
+      for code in range[0]..=range[1] { chars.push(Char.of(u32(code)) else panic("it's a Char")) }
+    }
+  }
+
+  chars
+}
+
+// The spaces and dashes in one place, as positions in `break_chars`.
+type Gap = List<u8> where it.size <= 3
+
+// Puts a gap after each symbol.
+fn broken(symbols: [Symbol; 3], gaps: [Gap; 3]) -> Text {
+  chars = break_chars()
+  var name = ""
+  for i, symbol in symbols {
+    name.add(symbol.text)
+    for pick in gaps[i] { name.push_char(chars[Int(pick) % chars.size]) }
+  }
+
+  name
+}
+
+// Each place where two names are matched.
+type Meeting = limit | base_limit | supplier | ingredient | make | more | repeat(Repeat)
+type Repeat = limits | entries | lines
+
+// Returns whether a name that's written in two ways is taken for one, by what comes of it.
+fn is_one_name(a: Str, b: Str, meeting: Meeting) -> Bool {
+  start = "scale 1 g;limit 1% x;material m;contains 2% x"
+  (text, make, more) = match meeting {
+    :limit => ("limit 1% {a};material n;contains 2% {b};blend z;1 g n", "z", "m")
+    :base_limit => ("limit 1% {a};material {b};contains 0% x;blend z;1 g {b}", "z", "m")
+    :supplier => ("blend {a};1 g m;material n;contains 100% {b};blend z;1 g n", "z", "m")
+    :ingredient => ("blend {a};1 g m;blend z;1 g {b}", "z", "m")
+    :make => ("blend {a};1 g m", b, "m")
+    :more => ("material {a};blend z;1 g m", "z", b)
+    :repeat(:limits) => ("limit 1% {a};limit 1% {b};blend z;1 g m", "z", "m")
+    :repeat(:entries) => ("material {a};blend {b};blend z;1 g m", "z", "m")
+    :repeat(:lines) => ("contains 1% {a};contains 1% {b};blend z;1 g m", "z", "m")
+  }
+
+  planned = Plan(book_of("{start};{text}"), Name(make), 1, Name(more)) catch e {
+    expect e.message.starts_with("no material or blend is called") == (meeting is not :repeat(_))
+    return meeting is :repeat(_)
+  }
+
+  meeting is not :repeat(_) and not planned.assessment.passes()
+}
+
+test "where its words break makes another name only between two digits" (
+  symbols: [Symbol; 3],
+  gaps: [[Gap; 3]; 2],
+  meeting: Meeting,
+) {
+  set_time_limit(120s)
+
+  is_same = [0, 1].all(i => {
+    gaps[0][i].is_empty() == gaps[1][i].is_empty()
+      or not (symbols[i].is_digit and symbols[i + 1].is_digit)
+  })
+
+  expect is_one_name(broken(symbols, gaps[0]), broken(symbols, gaps[1]), meeting) == is_same
+}
+
+test "every kind of space and dash is just a break" {
+  gap = each(break_chars())
+  expect Name("{gap}a{gap}b{gap}1{gap}c{gap}").key == Name("ab1c").key
+  expect Name("{gap}1{gap}\u{200b}{gap}2{gap}").key == Name("1 2").key
+  expect Name("1{gap}2").key != Name("12").key
+}
+
+test "a name of only spaces and dashes is refused as a missing one is" {
+  line = each("limit 1%", "material m;contains 1%", "blend a;1 g", "material", "blend")
+  gap = each(break_chars())
+  _ = book_of(line) catch missing {
+    expect book_of("{line} {gap} -{gap}") fails missing
+    return
+  }
+
+  panic("the name is missing")
+}
