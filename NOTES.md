@@ -3,9 +3,6 @@
 ## Open questions
 In each of these a blend gets PASS today, and the spec doesn't say whether it should.
 
-- **Is `methyleugenol` the same as `methyl eugenol`?** Today it's another substance, with no limit,
-  and only the "Declared, but" line shows it. Spaces and hyphens in names could be ignored instead.
-  That would also merge names that you may mean to keep apart, such as `Base 1-2` and `Base 12`.
 - **Should a bottle that lists itself be traced when a supplier names it?** Say that Oakmoss has
   `contains 100% oakmoss` and `contains <1% atranol`, and a mixture has `contains 20% oakmoss`. Today
   the mixture has no atranol, though it would without the first line. Missing data under the bottle is
@@ -30,6 +27,7 @@ In each of these a blend gets PASS today, and the spec doesn't say whether it sh
 6. No other limit is closer to being broken than the one that's said to bind first.
 7. A range counts at its top, toward the substance that I named, or the book is refused.
 8. A second percentage on a line never silently becomes part of a substance's name.
+9. Where a name's words break never keeps a substance from its limit, except between two digits.
 
 ## Other rules
 - A limit is a percentage of the weight of the blend on the sheet. To check a diluted product, put
@@ -49,6 +47,8 @@ In each of these a blend gets PASS today, and the spec doesn't say whether it sh
   read, in the limits and then in the materials.
 - A name on a `contains` line can't begin with any kind of dash, even after a whole range, as in
   `contains 72-88% - eugenol`. A range needs the keyboard's hyphen and %, so `72–88%` is a mistake.
+- A digit of any script is a digit, and so is a raised one. An invisible character, such as a soft
+  hyphen or a zero-width space, isn't a break, even between two digits.
 - Rounding takes every weight down to a step of the scale, and gives the steps left over to the lines
   that lost the most, or the earlier of a tie. It isn't steered to get under a limit.
 - If an option is given twice, as in `--make A --make B`, only the last counts.

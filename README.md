@@ -57,13 +57,16 @@ The book is one or more UTF-8 text files, in any order. example/ has one, with m
 | `density 1.05 g/ml` | Needed by a material or a blend that's measured in ml. |
 | `# a comment` | Needs a line of its own. |
 
-- Case and extra spaces don't matter in names, but spelling does, and so does where the words break:
-  **`methyleugenol` doesn't count toward a limit on `methyl eugenol`.** Read the report's lines that
-  begin "Declared, but" and "Limited, but", which list the names that matched nothing.
-- Invisible characters don't matter in a name, and nor does the kind of dash or quotation mark, or
-  whether a character is wide, raised or lowered. So a name that's pasted with a soft hyphen in it
-  matches the one that you typed, and `Δ³–carene` is `Δ3-carene`. A letter from another alphabet,
-  such as a Cyrillic е, is a different spelling.
+- Case doesn't matter in a name, and nor do spaces and dashes of any kind, so `methyleugenol` is
+  `Methyl eugenol`. The exception is between two digits, where any run of them is one break:
+  `Base 1-2` is `base 1 2`, and isn't `Base 12`. That goes for every name in the book, and for
+  `--make` and `--more`. A name of only spaces and dashes is a mistake.
+- Invisible characters don't matter in a name, and nor does the kind of quotation mark, or whether a
+  character is wide, raised or lowered. So a name that's pasted with a soft hyphen in it matches the
+  one that you typed, and `Δ³–carene` is `Δ3-carene`.
+- **Any other difference in spelling makes another name.** `eugenol methyl ether` doesn't count toward
+  a limit on `methyl eugenol`, nor `α-ionone` toward `alpha-ionone`, and a Cyrillic е isn't an e. Read
+  the report's lines that begin "Declared, but" and "Limited, but", which show such names.
 - If a `contains` line names a material or a blend, that's traced too. The exception is a bottle of
   one substance that lists itself, as in `material Geraniol` with `contains 97-99% geraniol`. Other
   suppliers' geraniol is then just the substance, without that bottle's impurities or missing data.
@@ -75,7 +78,8 @@ The book is one or more UTF-8 text files, in any order. example/ has one, with m
 - Otherwise, a name on a `contains` or `limit` line may have a % in it only if the book describes a
   material or a blend of that name, such as `Oakmoss 10% in DPG`. That may be earlier or later, in any
   file. So `contains 72% to 88% eugenol`, `contains 5% citral, 80% eugenol` and
-  `limit 0.5% - 1% eugenol` are mistakes. That goes for the signs ％, ﹪ and ٪ too.
+  `limit 0.5% - 1% eugenol` are mistakes, the last even if you stock a `1% eugenol`. That goes for
+  the signs ％, ﹪ and ٪ too.
 - Those mistakes stop the run even if the blend doesn't reach the line. It exits with 2, prints
   nothing on standard output, and gives the file and line on standard error.
 - **Other stray words can't be told from the name, so they become part of it.**
@@ -102,7 +106,8 @@ For every book:
 - A blend never passes if it has a material with no composition data, at any depth, in a base or
   under a supplier's mixture. No other blend is failed for missing data.
 - No sheet is made if a limit or a supplier's line has a name with a % in it, unless the book
-  describes a material or a blend of that name. The check for this refuses no other book.
+  describes a material or a blend of that name. If the name reads as the top of a range, as
+  `- 1% eugenol` does, the description needs the dash too. The check for this refuses no other book.
 - The verdict begins with PASS if the blend passes, and otherwise with FAIL. Apart from a request such
   as `--help`, it exits with 0 only if the blend passes and its report was written.
 
@@ -132,5 +137,6 @@ percentages of up to nine places, bottles that list themselves, limits on bases 
 suppliers' mixtures. Each is also tried with its limits right at the blend's levels, and with one a
 hair below. Generated ranges have to count at their top or be refused, and generated names with a %
 have to be described. Generated names with invisible characters, and with other forms of letters,
-dashes and quotes, have to share a limit just when they read the same. test/large.sh runs a book of
-3,000 materials, and one nested 50,000 deep.
+dashes and quotes, have to share a limit just when they read the same. Generated names with any spaces
+and dashes have to match wherever names meet, unless just one has a break between two digits.
+test/large.sh runs a book of 3,000 materials, and one nested 50,000 deep.

@@ -48,7 +48,8 @@ pub fn Book.unmatched_limits(self) -> List<Text> {
 // Whether a name has a % that only a slip could have put there, as in "to 88% eugenol". The sign
 // may be the plain, the wide, the small or the Arabic one.
 spec fn Book.is_stray(self, name: Name) -> Bool {
-  not @entries.has(name.key)
+  (not @entries.has(name.key)
+      or (reads_as_top(name) and not @entries[name.key].name.begins_with_dash))
     and (name.text.contains("%")
       or name.text.contains("\u{ff05}")
       or name.text.contains("\u{fe6a}")
@@ -76,8 +77,19 @@ pub fn Book.check_names(self) {
 
 const percent_signs: List<Text> = ["%", "\u{ff05}", "\u{fe6a}", "\u{66a}"]
 
+// Whether a name begins with a dash and then a percentage, as the top of a range does.
+fn reads_as_top(name: Name) -> Bool {
+  (figure, _) = unicode.split_prefix_where(name.key, char => not unicode.is_letter(char))
+  name.begins_with_dash and percent_signs.any(sign => figure.contains(sign))
+}
+
 fn Book.check_name(self, name: Name, place: Place) {
-  if percent_signs.any(sign => name.text.contains(sign)) and not @entries.has(name.key) {
+  if not percent_signs.any(sign => name.text.contains(sign)) { return }
+
+  // Keys have no dashes, but "limit 0.5% - 1% eugenol" isn't about a dilution called "1% eugenol".
+  is_described = @entries.get(name.key) is some(entry)
+    and (entry.name.begins_with_dash or not reads_as_top(name))
+  if not is_described {
     fail Mistake {
       message: "the name '{name.text}' has a %, but no material or blend is called that",
       place,
@@ -211,7 +223,7 @@ fn read_constituent(text: Str, place: Place) -> Constituent {
   if Range.read(measure.number) is some(range)
       and measure.unit == "%"
       and name.key != ""
-      and not name.key.starts_with("-") {
+      and not name.begins_with_dash {
     return Constituent { name, range, place }
   }
 

@@ -23,7 +23,7 @@ test "every kind of line is read" {
   book = book_of(each(sample, "\u{feff}" + sample.replace("\n", "\r\n")))
   expect book.resolution == 0.01
   expect book.limits.values() == [Limit { name: Name("Eugenol"), most: 0.5, place: at(3) }]
-  expect book.entries.get("clove bud")?.density == 1.05
+  expect book.entries.get(Name("clove bud").key)?.density == 1.05
   expect book.entries.values().map(entry => entry.makeup) == [
     :composition([
       Constituent { name: Name("eugenol"), range: Range { bottom: 72, top: 88 }, place: at(7) },

@@ -357,7 +357,16 @@ test "a name with a % has to be described, in any place, and no other name does"
   texts = [first, second].map(text => text.replace(";", "\n"))
   scenarios.run(main, autostart: false, files: [("first", texts[0]), ("second", texts[1])], () => {
     run = run_command("first second --make Mix --batch 1")
-    if (name.has('%') or words.has(:wide)) and not is_described {
+    if use == :limit and words.all(word => word == :hyphen) {
+      // That's no name, so the first line that has it is refused.
+      first_place = match described {
+        :earlier_file => "first:{if is_described { 7 } else { 8 }}"
+        :earlier_line => "first:{if is_described { 1 } else { 2 }}"
+        :later_line | :later_file => place
+      }
+
+      expect run.exit_code == 2 and run.stderr.starts_with("blend: {first_place}: expected a ")
+    } else if (name.has('%') or words.has(:wide)) and not is_described {
       expect run.exit_code == 2 and run.stdout == "" and run.stderr.starts_with("blend: {place}: ")
     } else {
       expect run.exit_code == 0 and run.stderr == ""
@@ -416,4 +425,83 @@ test "a supplier's methyleugenol counts toward the limit on methyl eugenol" with
 
       """
   })
+}
+
+test "a name's breaks don't matter anywhere, and it's printed as the book has it" with scenarios {
+  book = """
+    scale 0.01 g
+    limit 2% alpha-isomethyl ionone
+    material Violet accord
+      contains 10-20% alpha iso-methylionone
+    material Alpha isomethyl ionone
+      contains 85-90% alpha-isomethylionone
+    material Jojoba
+      contains nothing restricted
+    blend Soft violet
+      0.5 g Violetaccord
+      0.1 g Alpha-Isomethyl-Ionone
+      9.4 g Jojoba
+    """
+  blend(book, "--make softviolet --batch 10 --more violet-accord", run => {
+    expect run.exit_code == 0
+    expect run.stdout == """
+      Soft violet: 10.00 g, weighed to 0.01 g
+
+        Ingredient               Weigh  Scale reads
+        Violet accord           0.50 g       0.50 g
+        Alpha isomethyl ionone  0.10 g       0.60 g
+        Jojoba                  9.40 g      10.00 g
+
+        Restricted                Level  Limit   Used
+        alpha-isomethyl ionone  1.9000%     2%  95.0%
+
+      Binds first: alpha-isomethyl ionone, which comes from
+        Violet accord           1.0000%
+        Alpha isomethyl ionone  0.9000%
+
+      Room for more Violet accord: 0.05 g on top of the batch. Any more breaks the limit for alpha-isomethyl ionone.
+
+      PASS: every limit is kept.
+
+      """
+  })
+}
+
+test "Base 1-2 is base 1 2, and isn't Base 12" with scenarios {
+  book = carnation
+    + ";blend Base 1-2;1 g Clove bud;9 g Jojoba;blend Base 12;1 g Clove bud;"
+    + "99 g Jojoba;blend Trial;0.2 g base 1 2;1 g Base12;8.8 g Jojoba"
+  blend(book, "--make Trial --batch 10", run => {
+    expect run.exit_code == 0
+    expect run.stdout.contains("which comes from\n  Base 1-2  0.1760%\n  Base 12   0.0880%\n\n")
+  })
+}
+
+test "a repeat with other breaks, or a dash before a supplier's name, is refused" with scenarios {
+  (book, line) =
+    each((rosy + ";limit 1% Methyl-eugenol", 10), (rosy.replace("0.8-2%", "0.8% \u{2010} 2"), 4))
+  blend(book, "--make Rosy --batch 10", run => {
+    expect run.exit_code == 2 and run.stdout == ""
+    expect run.stderr.starts_with("blend: book:{line}: ")
+  })
+}
+
+test "a range on a limit isn't taken for a limit on a dilution in stock" with scenarios {
+  range = "0.5% {each("- ", "-", "– ")}{each("1%", "1 %", "1\u{ff05}")}"
+  book = carnation.replace("0.5%", range) + ";material 1% eugenol;contains 1% eugenol"
+  blend(book, "--make Carnation --batch 30", run => {
+    expect run.exit_code == 2 and run.stdout == "" and run.stderr.starts_with("blend: book:2: ")
+  })
+}
+
+test "any other dash before a limit's name is just a break" with scenarios {
+  name = each("eugenol", "2-phenylethanol 10%")
+  book = carnation.replace("5% eugenol", "5% - {name}").replace("88% eugenol", "88% {name}")
+  blend(
+    book + ";material {name};contains nothing restricted",
+    "--make Carnation --batch 30",
+    run => {
+      expect run.exit_code == 1 and run.stdout.contains("  3.1376%   0.5%  627.6%  OVER\n")
+    },
+  )
 }

@@ -53,7 +53,18 @@ test "a book with no limits is refused" {
 }
 
 // The last has an invisible character before its hyphen.
-const dashes: List<Text> = ["-", "\u{2010}", "\u{2011}", "–", "—", "−", "\u{ff0d}", "\u{200b}-"]
+const dashes: List<Text> = [
+  "-",
+  "\u{2010}",
+  "\u{2011}",
+  "–",
+  "—",
+  "−",
+  "\u{ff0d}",
+  "\u{2053}",
+  "\u{200b}-",
+]
+
 const other_joiners: List<Text> = ["to", ",", "/", " ", "- about", "citral,"]
 const percent_signs: List<Text> = ["%", "\u{ff05}", "\u{fe6a}", "\u{66a}"]
 const substances: List<Text> = ["y", "methyl y", "2-y", "(-)-y", "y 10% in oil"]
