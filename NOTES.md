@@ -1,20 +1,9 @@
 # Notes
 
 ## Open questions
-In each of these a blend gets PASS today, and the spec doesn't say whether it should.
-
-- **Should a bottle that lists itself be traced when a supplier names it?** Say that Oakmoss has
-  `contains 100% oakmoss` and `contains <1% atranol`, and a mixture has `contains 20% oakmoss`. Today
-  the mixture has no atranol, though it would without the first line. Missing data under the bottle is
-  passed over too. Tracing it would also give rose oil the impurities of your bottle of geraniol. The
-  book could have a line that says which is meant.
-- **Should a limit on a base apply when that base is the blend being made?** Today it doesn't, and
-  the report doesn't mention that limit, so that you can mix a base that's limited to 1%. A formula
-  with just that base in it fails. The base could fail too, or the report could say that it's limited.
-- **Should "Declared, but with no limit" also list materials?** Today it leaves out a name that the
-  book describes, unless that's a bottle that lists itself. So if you stock `Methyleugenol`, and your
-  limit on `methyl eugenol` matches some other line, nothing in the report shows the two spellings.
-  Listing them would also name each carrier in a supplier's mixture.
+- **Should `limit 0.5% - 1% eugenol` be read when you stock a `1% eugenol`?** Dashes don't count in
+  names, so it could be a limit on that dilution. But it looks like a range, and eugenol would then
+  have no limit, so it's refused under rule 8. `limit 0.5% 1% eugenol` limits the dilution.
 
 ## Rules that must always hold
 1. The weights on my sheet add up to exactly the batch weight, and my scale can show each of them.
@@ -28,6 +17,9 @@ In each of these a blend gets PASS today, and the spec doesn't say whether it sh
 7. A range counts at its top, toward the substance that I named, or the book is refused.
 8. A second percentage on a line never silently becomes part of a substance's name.
 9. Where a name's words break never keeps a substance from its limit, except between two digits.
+10. Every name on a supplier's line that my blend reaches either has a limit or is named in the report
+    as having none.
+11. If a bottle's other lines or the blend's own limit are left out of the check, the report says so.
 
 ## Other rules
 - A limit is a percentage of the weight of the blend on the sheet. To check a diluted product, put
@@ -38,7 +30,11 @@ In each of these a blend gets PASS today, and the spec doesn't say whether it sh
 - A base is weighed as one ingredient, and is taken to match its formula exactly. If a base was
   rounded when it was mixed, write its formula with the weights that went in.
 - A substance with no limit doesn't stop a blend, since suppliers list many. The report names each
-  one, so that a misspelling can be seen.
+  one that the blend or the chosen oil reaches, even if the book describes it, so that a misspelling or
+  a synonym can be seen. What's traced is spelled as its `material` or `blend` line has it, and the
+  rest as the first supplier's line that's reached has it.
+- A bottle that lists itself isn't traced when another material's supplier names it. If it has another
+  `contains` line, the report names it, even if that line has no limit or the bottle is an ingredient too.
 - A line that can't be read stops the run, wherever it is. An unknown ingredient, a missing density
   or a circle of blends stops it only if the blend or the chosen oil reaches it.
 - Lines end with LF or CR LF. Any other line break in the middle of a line, such as a lone CR, is a
@@ -55,3 +51,4 @@ In each of these a blend gets PASS today, and the spec doesn't say whether it sh
 - A name that's in a formula twice gets two lines on the sheet.
 - A base that's measured in ml needs a density of its own, since volumes don't always add.
 - A limit on a base counts where that base is an ingredient, and not when it's the blend being made.
+  The report then gives that limit, whether the blend passes or fails.
