@@ -42,6 +42,14 @@ names any material or blend. Levels are percentages of the batch's weight, and a
 It exits with 0 if the blend passes, 1 if it doesn't, 2 for a mistake in the book or the command,
 and 3 if the output was lost.
 
+The paragraph after the levels says what wasn't checked. It doesn't change the verdict, and a line
+with nothing to say is left out.
+
+| Line | What it has |
+|-|-|
+| `Declared, but with no limit: …` | Every name without a limit on a `contains` line that the blend or the chosen oil reaches, even one that the book describes. |
+| `Limited, but nowhere else in the book: …` | The limits that match no material, blend or `contains` line. |
+
 ## The book
 The book is one or more UTF-8 text files, in any order. example/ has one, with made-up figures.
 

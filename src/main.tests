@@ -505,3 +505,20 @@ test "any other dash before a limit's name is just a break" with scenarios {
     },
   )
 }
+
+test "a declared synonym is named even if it's in stock" with scenarios {
+  book = rosy.replace("methyleugenol", "eugenol methyl ether")
+    + ";material Eugenol methyl ether;contains nothing restricted"
+    + ";material Basil;contains <0.1% methyl eugenol"
+  blend(book, "--make Rosy --batch 10", run => {
+    expect run.exit_code == 0
+    expect run.stdout.ends_with("""
+      Nothing that has a limit was found.
+
+      Declared, but with no limit: Eugenol methyl ether.
+
+      PASS: every limit is kept.
+
+      """)
+  })
+}

@@ -9,11 +9,9 @@ import ./quantities { Amount }
 import ./room { Room }
 import ./sheet { Sheet }
 import ./trace { Trace }
+import ./unchecked { Unchecked }
 
 pub data Addition { oil: Name, room: Room }
-
-// Names that were checked against nothing. A misspelling would otherwise pass in silence.
-pub data Unmatched { substances: List<Text>, limits: List<Text> }
 
 // `lines` has a name for each weight on the assessment's sheet.
 pub data Plan {
@@ -21,7 +19,7 @@ pub data Plan {
   lines: List<Name>,
   assessment: Assessment,
   addition: Addition?,
-  unmatched: Unmatched,
+  unchecked: Unchecked,
 }
 
 pub fn Plan.new(book: Book, name: Name, batch: Amount, oil: Name? = none) -> Plan {
@@ -107,8 +105,8 @@ pub fn Plan.new(book: Book, name: Name, batch: Amount, oil: Name? = none) -> Pla
 
   // The room depends on the oil's substances too.
   reached = if oil is some(chosen) { Trace.of(book, lines + [chosen]) } else { trace }
-  unmatched = Unmatched { substances: reached.without_limit(), limits: book.unmatched_limits() }
-  Plan { blend: blend.name, lines, assessment, addition, unmatched }
+  unchecked = Unchecked(book, reached.entry_keys())
+  Plan { blend: blend.name, lines, assessment, addition, unchecked }
 }
 
 fn Addition.new(book: Book, assessment: Assessment, name: Name) -> Addition {

@@ -3,15 +3,16 @@ import big { Integer }
 import unicode
 import ./assessment { Assessment, Level, exact_load, hundred_percent, keeps, load_from }
 import ./binding
-import ./plan { Plan, Unmatched }
+import ./plan { Plan }
 import ./quantities { Millionths }
 import ./sheet { Sheet }
+import ./unchecked { Unchecked }
 
 pub fn text(plan: Plan) -> Text {
   sections = [
     weighing(plan),
     levels(plan.assessment),
-    spelling_notes(plan.unmatched),
+    unchecked_notes(plan.unchecked),
     first_limit(plan),
     room_left(plan),
     verdict(plan.assessment),
@@ -123,14 +124,15 @@ fn levels(assessment: Assessment) -> Text {
   indented_table(rows, [:left, :right, :right, :right])
 }
 
-fn spelling_notes(unmatched: Unmatched) -> Text {
+fn unchecked_notes(unchecked: Unchecked) -> Text {
   var notes = ""
-  if not unmatched.substances.is_empty() {
-    notes.add("Declared, but with no limit: {listed(unmatched.substances)}.\n")
+  if not unchecked.substances.is_empty() {
+    names = unchecked.substances.map(name => name.text)
+    notes.add("Declared, but with no limit: {listed(names)}.\n")
   }
 
-  if not unmatched.limits.is_empty() {
-    notes.add("Limited, but nowhere else in the book: {listed(unmatched.limits)}.\n")
+  if not unchecked.limits.is_empty() {
+    notes.add("Limited, but nowhere else in the book: {listed(unchecked.limits)}.\n")
   }
 
   notes

@@ -100,19 +100,26 @@ fn expect_first_limit(report: Str, shop: Shop, found: [Found]) {
   }
 }
 
-// Returns the names that are listed between these words and the next full stop.
+// Returns the names that are listed between these words and the next full stop, each just once.
 fn names_after(report: Str, start: Str) -> Set<Text> {
   (_, some(rest)) = report.cut_text(start) else return Set()
-  Set.of(rest.cut('.').0.split_text("; ").map(name => name.lower_ascii()))
+  found: List<Text> = rest.cut('.').0.split_text("; ").map(name => name)
+  expect Set.of(found).size == found.size
+  Set.of(found)
 }
 
-fn expect_spelling_notes(report: Str, shop: Shop, oil: Int) {
+fn expect_unchecked(report: Str, shop: Shop, oil: Int) {
   limited = shop.limits.map(limit => limit.thing)
   unlimited = (shop.reached(made) + shop.reached(oil))
     .flat_map(thing => shop.declared(thing).map(each => each.thing))
-    .filter(thing => shop.means_substance(thing) and not limited.has(thing))
-  expect names_after(report, "Declared, but with no limit: ")
-    == Set.of(unlimited.map(thing => names[thing]))
+    .filter(thing => not limited.has(thing))
+
+  // The model's suppliers write in capitals.
+  spellings = unlimited.map(thing => {
+    if shop.means_substance(thing) { names[thing].upper_ascii() } else { names[thing] }
+  })
+
+  expect names_after(report, "Declared, but with no limit: ") == Set.of(spellings)
 
   var unknown = limited.filter(thing => thing >= described_count)
   for thing in 0..described_count {
@@ -164,7 +171,7 @@ test "the report agrees with the model" (draft: Draft, pick: Pick) {
   expect_sheet(report, shop)
   expect_levels(report, found)
   expect_first_limit(report, shop, found)
-  expect_spelling_notes(report, shop, oil)
+  expect_unchecked(report, shop, oil)
   expect_room(report, shop, oil)
   expect_verdict(report, shop)
 }

@@ -60,9 +60,9 @@ pub fn Trace.without_data(self) -> List<Text> {
   @items.filter(item => item.contents is :no_data).map(item => item.name)
 }
 
-// Returns the names of the substances that suppliers declare, and that no limit names.
-pub fn Trace.without_limit(self) -> List<Text> {
-  @items.filter(item => item.contents is :substance and item.limit is none).map(item => item.name)
+// Returns the keys of the materials and blends that were reached.
+pub fn Trace.entry_keys(self) -> List<Text> {
+  @items.filter(item => item.contents is not :substance).map(item => item.key)
 }
 
 // The maps give positions, by the names' keys.
@@ -166,7 +166,7 @@ fn lists_itself(entry: Entry) -> Bool {
   entry.makeup is :composition(listed) and listed.any(each => each.name.key == entry.name.key)
 }
 
-fn means_entry(book: Book, constituent: Constituent) -> Bool {
+pub fn means_entry(book: Book, constituent: Constituent) -> Bool {
   claim result == not is_substance(book, constituent.name.key)
 
   book.entries.get(constituent.name.key) is some(entry) and not lists_itself(entry)

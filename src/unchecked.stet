@@ -1,0 +1,27 @@
+// Finds what the check leaves out, so that none of it passes in silence.
+import ./book { Book }
+import ./names { Name }
+import ./trace { means_entry }
+
+// `substances` are declared and have no limit, and `limits` are on nothing that's in the book.
+pub data Unchecked { substances: List<Name>, limits: List<Text> }
+
+// `reached` has the keys of the materials and blends that are in the blend or the chosen oil.
+pub fn Unchecked.new(book: Book, reached: [Text]) -> Unchecked {
+  Unchecked { substances: without_limit(book, reached), limits: book.unmatched_limits() }
+}
+
+// A name that's traced is spelled as it's described, and any other as it's first declared.
+fn without_limit(book: Book, reached: [Text]) -> List<Name> {
+  var names = Map<Text, Name>()
+  for material in reached {
+    :composition(listed) = book.entries[material].makeup else continue
+    for each in listed {
+      key = each.name.key
+      if book.limits.has(key) or names.has(key) { continue }
+      names[key] = if means_entry(book, each) { book.entries[key].name } else { each.name }
+    }
+  }
+
+  names.values()
+}
