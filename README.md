@@ -49,6 +49,7 @@ with nothing to say is left out.
 |-|-|
 | `Declared, but with no limit: …` | Every name without a limit on a `contains` line that the blend or the chosen oil reaches, even one that the book describes. |
 | `Limited, but nowhere else in the book: …` | The limits that match no material, blend or `contains` line. |
+| `Declared, but not traced through your bottle: …` | The bottles that list themselves and something else, and that such a line of another material names. |
 
 ## The book
 The book is one or more UTF-8 text files, in any order. example/ has one, with made-up figures.
@@ -77,8 +78,9 @@ The book is one or more UTF-8 text files, in any order. example/ has one, with m
   the report's lines that begin "Declared, but" and "Limited, but", which show such names.
 - If a `contains` line names a material or a blend, that's traced too. The exception is a bottle of
   one substance that lists itself, as in `material Geraniol` with `contains 97-99% geraniol`. Other
-  suppliers' geraniol is then just the substance, without that bottle's impurities or missing data.
-  So don't have a natural such as oakmoss list itself, if other suppliers' mixtures name it.
+  suppliers' geraniol is then just the substance, without that bottle's impurities or missing data,
+  and the report says so if the bottle has other lines. To have a natural such as oakmoss traced in
+  other suppliers' mixtures, don't have it list itself.
 - A percentage can have nine decimal places, and any other number six.
 - On a `contains` line, a hyphen straight after the first percentage always begins the top of a
   range, with or without spaces. So `72% - 88%` and `72%-88%` mean exactly what `72-88%` means. If no

@@ -522,3 +522,49 @@ test "a declared synonym is named even if it's in stock" with scenarios {
       """)
   })
 }
+
+const fern = """
+  scale 0.01 g
+  limit 0.1% oakmoss
+  limit 0.0001% atranol
+  limit 2% geraniol
+  material Oakmoss
+    contains 100% oakmoss
+    contains <1% atranol
+  material Geraniol
+    contains 97-99% geraniol
+  material Mousse
+    contains 2% oakmoss
+    contains 10% geraniol
+  material Jojoba
+    contains nothing restricted
+  blend Fern
+    0.4 g Mousse
+    9.6 g Jojoba
+  """
+
+test "a bottle that isn't traced is named, if that leaves something out" with scenarios {
+  blend(fern, "--make Fern --batch 10", run => {
+    expect run.exit_code == 0
+    expect run.stdout.ends_with("""
+        Restricted    Level  Limit   Used
+        oakmoss     0.0800%   0.1%  80.0%
+        geraniol    0.4000%     2%  20.0%
+
+      Declared, but not traced through your bottle: Oakmoss.
+
+      Binds first: oakmoss, which comes from
+        Mousse  0.0800%
+
+      PASS: every limit is kept.
+
+      """)
+  })
+}
+
+test "a bottle that's poured is named only if a supplier names it too" with scenarios {
+  (more, is_named) = each(("", false), ("--more Mousse", true))
+  blend(fern.replace("0.4 g Mousse", "0.4 g Oakmoss"), "--make Fern --batch 10 {more}", run => {
+    expect run.exit_code == 1 and run.stdout.contains("your bottle: Oakmoss.\n") == is_named
+  })
+}

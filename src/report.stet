@@ -135,6 +135,11 @@ fn unchecked_notes(unchecked: Unchecked) -> Text {
     notes.add("Limited, but nowhere else in the book: {listed(unchecked.limits)}.\n")
   }
 
+  if not unchecked.bottles.is_empty() {
+    names = unchecked.bottles.map(name => name.text)
+    notes.add("Declared, but not traced through your bottle: {listed(names)}.\n")
+  }
+
   notes
 }
 

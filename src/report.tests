@@ -128,6 +128,15 @@ fn expect_unchecked(report: Str, shop: Shop, oil: Int) {
 
   expect names_after(report, "Limited, but nowhere else in the book: ")
     == Set.of(unknown.map(thing => names[thing]))
+
+  bottles = (shop.reached(made) + shop.reached(oil))
+    .flat_map(thing => shop.declared(thing).map(each => each.thing).filter(named => named != thing))
+    .filter(named => {
+      shop.means_substance(named) and shop.declared(named).any(each => each.thing != named)
+    })
+
+  expect names_after(report, "Declared, but not traced through your bottle: ")
+    == Set.of(bottles.map(thing => names[thing]))
 }
 
 fn expect_room(report: Str, shop: Shop, oil: Int) {

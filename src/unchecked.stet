@@ -3,12 +3,19 @@ import ./book { Book }
 import ./names { Name }
 import ./trace { means_entry }
 
-// `substances` are declared and have no limit, and `limits` are on nothing that's in the book.
-pub data Unchecked { substances: List<Name>, limits: List<Text> }
+pub data Unchecked {
+  substances: List<Name>,  // declared, but with no limit
+  limits: List<Text>,      // on nothing that's in the book
+  bottles: List<Name>,     // named by a supplier, but with lines that weren't traced
+}
 
 // `reached` has the keys of the materials and blends that are in the blend or the chosen oil.
 pub fn Unchecked.new(book: Book, reached: [Text]) -> Unchecked {
-  Unchecked { substances: without_limit(book, reached), limits: book.unmatched_limits() }
+  Unchecked {
+    substances: without_limit(book, reached),
+    limits: book.unmatched_limits(),
+    bottles: untraced_bottles(book, reached),
+  }
 }
 
 // A name that's traced is spelled as it's described, and any other as it's first declared.
@@ -20,6 +27,22 @@ fn without_limit(book: Book, reached: [Text]) -> List<Name> {
       key = each.name.key
       if book.limits.has(key) or names.has(key) { continue }
       names[key] = if means_entry(book, each) { book.entries[key].name } else { each.name }
+    }
+  }
+
+  names.values()
+}
+
+// Returns the bottles that another material's supplier names, and that list more than themselves.
+fn untraced_bottles(book: Book, reached: [Text]) -> List<Name> {
+  var names = Map<Text, Name>()
+  for material in reached {
+    :composition(listed) = book.entries[material].makeup else continue
+    for each in listed {
+      key = each.name.key
+      if key == material or names.has(key) or means_entry(book, each) { continue }
+      bottle = book.entries.get(key) else continue
+      if bottle.makeup is :composition(lines) and lines.size > 1 { names[key] = bottle.name }
     }
   }
 
