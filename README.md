@@ -50,6 +50,7 @@ with nothing to say is left out.
 | `Declared, but with no limit: …` | Every name without a limit on a `contains` line that the blend or the chosen oil reaches, even one that the book describes. |
 | `Limited, but nowhere else in the book: …` | The limits that match no material, blend or `contains` line. |
 | `Declared, but not traced through your bottle: …` | The bottles that list themselves and something else, and that such a line of another material names. |
+| `Citrus base is limited to 1.5% of a blend that uses it.` | The limit on the blend that's being made. It doesn't apply, so that you can mix your bases. |
 
 ## The book
 The book is one or more UTF-8 text files, in any order. example/ has one, with made-up figures.

@@ -568,3 +568,56 @@ test "a bottle that's poured is named only if a supplier names it too" with scen
     expect run.exit_code == 1 and run.stdout.contains("your bottle: Oakmoss.\n") == is_named
   })
 }
+
+test "a limit on the blend that's being made is given, and doesn't apply" with scenarios {
+  book = """
+    scale 0.01 g
+    limit 1.50% citrus base
+    limit 0.6% citral
+    limit 1% coumarin
+    material Bergamot
+      contains 0.2-0.7% citral
+      contains 30-45% limonene
+    material Jojoba
+      contains nothing restricted
+    blend Citrus base
+      1 g Bergamot
+      1 g Jojoba
+    """
+  blend(book, "--make 'Citrus base' --batch 10", run => {
+    expect run.exit_code == 0
+    expect run.stdout.ends_with("""
+        citral      0.3500%   0.6%  58.4%
+
+      Declared, but with no limit: limonene.
+      Limited, but nowhere else in the book: coumarin.
+      Citrus base is limited to 1.5% of a blend that uses it.
+
+      Binds first: citral, which comes from
+        Bergamot  0.3500%
+
+      PASS: every limit is kept.
+
+      """)
+  })
+}
+
+test "all that wasn't checked is in one paragraph, in a blend that fails too" with scenarios {
+  book = fern
+      .replace("99% geraniol", "99% geraniol;contains <1% nerol")
+      .replace("10% geraniol", "60% geraniol;contains 5% JO-JOBA;contains 1% vanillin")
+    + ";limit 0% fern;limit 1% coumarin"
+  blend(book, "--make fern --batch 10", run => {
+    expect run.exit_code == 1
+    expect run.stdout.contains("""
+      OVER
+
+      Declared, but with no limit: Jojoba; vanillin.
+      Limited, but nowhere else in the book: coumarin.
+      Declared, but not traced through your bottle: Oakmoss; Geraniol.
+      Fern is limited to 0% of a blend that uses it.
+
+      Binds first
+      """)
+  })
+}

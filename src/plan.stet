@@ -105,7 +105,7 @@ pub fn Plan.new(book: Book, name: Name, batch: Amount, oil: Name? = none) -> Pla
 
   // The room depends on the oil's substances too.
   reached = if oil is some(chosen) { Trace.of(book, lines + [chosen]) } else { trace }
-  unchecked = Unchecked(book, reached.entry_keys())
+  unchecked = Unchecked(book, name, reached.entry_keys())
   Plan { blend: blend.name, lines, assessment, addition, unchecked }
 }
 

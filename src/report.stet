@@ -4,15 +4,14 @@ import unicode
 import ./assessment { Assessment, Level, exact_load, hundred_percent, keeps, load_from }
 import ./binding
 import ./plan { Plan }
-import ./quantities { Millionths }
+import ./quantities { Millionths, Percent }
 import ./sheet { Sheet }
-import ./unchecked { Unchecked }
 
 pub fn text(plan: Plan) -> Text {
   sections = [
     weighing(plan),
     levels(plan.assessment),
-    unchecked_notes(plan.unchecked),
+    unchecked_notes(plan),
     first_limit(plan),
     room_left(plan),
     verdict(plan.assessment),
@@ -99,6 +98,8 @@ fn tenths_used(level: Level, sheet: Sheet) -> Integer {
   percent_units(level.load.mul_int(hundred_percent), allowed, 1)
 }
 
+fn limit_figure(most: Percent) -> Text { "{most.text().without_trailing_zeros()}%" }
+
 fn limit_used(level: Level, sheet: Sheet) -> Text {
   if level.limit.most == 0 { "banned" } else { "{fixed_point(tenths_used(level, sheet), 1)}%" }
 }
@@ -114,7 +115,7 @@ fn levels(assessment: Assessment) -> Text {
     var row: List<Text> = [
       level.limit.name.text,
       percent(level.load, level.full_load(sheet), places),
-      "{level.limit.most.text().without_trailing_zeros()}%",
+      limit_figure(level.limit.most),
       limit_used(level, sheet),
     ]
     if level.is_over(sheet) { row.push("OVER") }
@@ -124,7 +125,8 @@ fn levels(assessment: Assessment) -> Text {
   indented_table(rows, [:left, :right, :right, :right])
 }
 
-fn unchecked_notes(unchecked: Unchecked) -> Text {
+fn unchecked_notes(plan: Plan) -> Text {
+  unchecked = plan.unchecked
   var notes = ""
   if not unchecked.substances.is_empty() {
     names = unchecked.substances.map(name => name.text)
@@ -138,6 +140,10 @@ fn unchecked_notes(unchecked: Unchecked) -> Text {
   if not unchecked.bottles.is_empty() {
     names = unchecked.bottles.map(name => name.text)
     notes.add("Declared, but not traced through your bottle: {listed(names)}.\n")
+  }
+
+  if unchecked.own_limit is some(most) {
+    notes.add("{plan.blend.text} is limited to {limit_figure(most)} of a blend that uses it.\n")
   }
 
   notes

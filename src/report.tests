@@ -137,6 +137,13 @@ fn expect_unchecked(report: Str, shop: Shop, oil: Int) {
 
   expect names_after(report, "Declared, but not traced through your bottle: ")
     == Set.of(bottles.map(thing => names[thing]))
+
+  own_limits = shop.limits.filter(limit => limit.thing == made).map(limit => {
+    "{names[made]} is limited to {model.written(limit.most, 9)}% of a blend that uses it."
+  })
+
+  expect report.lines().filter(line => line.contains(" is limited to ")).map(line => copy line)
+    == own_limits
 }
 
 fn expect_room(report: Str, shop: Shop, oil: Int) {

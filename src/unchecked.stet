@@ -1,20 +1,23 @@
 // Finds what the check leaves out, so that none of it passes in silence.
 import ./book { Book }
 import ./names { Name }
+import ./quantities { Percent }
 import ./trace { means_entry }
 
 pub data Unchecked {
   substances: List<Name>,  // declared, but with no limit
   limits: List<Text>,      // on nothing that's in the book
   bottles: List<Name>,     // named by a supplier, but with lines that weren't traced
+  own_limit: Percent?,     // on the blend that's being made
 }
 
 // `reached` has the keys of the materials and blends that are in the blend or the chosen oil.
-pub fn Unchecked.new(book: Book, reached: [Text]) -> Unchecked {
+pub fn Unchecked.new(book: Book, blend: Name, reached: [Text]) -> Unchecked {
   Unchecked {
     substances: without_limit(book, reached),
     limits: book.unmatched_limits(),
     bottles: untraced_bottles(book, reached),
+    own_limit: book.limits.get(blend.key)?.most,
   }
 }
 
