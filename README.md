@@ -102,9 +102,9 @@ The book is one or more UTF-8 text files, in any order. example/ has one, with m
 The proofs start from the book as it was read, and are about the runs that make a sheet. They don't
 say that a good book gets one. `stet prove --list-claims` lists the claims.
 
-Two things are left out of all that follows. Where a supplier names a bottle that lists itself, the
-bottle's other lines aren't traced. And the blend that's being made doesn't count toward a limit on
-its own name.
+Two things are left out of the counting in all that follows. Where a supplier names a bottle that lists
+itself, the bottle's other lines aren't traced. And the blend that's being made doesn't count toward a
+limit on its own name.
 
 For every book:
 - The sheet is for the blend and the batch on the command line, and the book's scale. It has each
@@ -116,6 +116,9 @@ For every book:
   its own limit. The same goes for the chosen oil's trace.
 - A blend never passes if it has a material with no composition data, at any depth, in a base or
   under a supplier's mixture. No other blend is failed for missing data.
+- Every name on a supplier's line that the blend or the chosen oil reaches, at any depth, has a limit
+  or is in the report's paragraph on what wasn't checked. So is each bottle whose other lines are left
+  out, and the figure of any limit on the blend itself.
 - No sheet is made if a limit or a supplier's line has a name with a % in it, unless the book
   describes a material or a blend of that name. If the name reads as the top of a range, as
   `- 1% eugenol` does, the description needs the dash too. The check for this refuses no other book.
@@ -139,7 +142,9 @@ And given what Python adds up from those traces:
 - The Python (src/expansion.py), which adds up the routes in exact fractions. The shape of its answer
   is checked on every call, but not its values. It runs in a sandbox, without your files or the network.
 - The printed text: that it has every section, with each figure and name in its place, the "comes
-  from" rows, and the lists of names that lack data or matched nothing.
+  from" rows, and the lists of names that lack data and of limits that matched nothing.
+- The wording of the paragraph on what wasn't checked, which line each name is on, how it's spelled,
+  and that the paragraph has nothing twice and nothing that doesn't belong.
 - Which lines get the steps that rounding leaves over, and the exit codes other than 0.
 
 Besides examples, every table and list in the report is compared on generated books with a plain model

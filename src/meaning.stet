@@ -82,3 +82,39 @@ pub proof fn lacks_data_by_parts(book: Book, key: Text) {
     lack_spreads(book, key, part)
   }
 }
+
+// Whether `target` is a material or a blend itself, or is in it at most `depth` levels down.
+pub spec fn reaches_within(book: Book, key: Text, target: Text, depth: Int) -> Bool {
+  decreases max(depth, 0)
+
+  key == target
+    or (depth > 0 and any part, _ in book.entries {
+      has_part(book, key, part) and reaches_within(book, part, target, depth - 1)
+    })
+}
+
+// The same, at any depth.
+pub spec fn reaches(book: Book, key: Text, target: Text) -> Bool {
+  any depth: Depth { reaches_within(book, key, target, depth.levels) }
+}
+
+// All else that something reaches, one of its parts does.
+pub proof fn reached_by_part(book: Book, key: Text, target: Text) {
+  require reaches(book, key, target), key != target
+  claim any part, _ in book.entries { has_part(book, key, part) and reaches(book, part, target) }
+
+  prove every depth: Depth {
+    every part, _ in book.entries {
+      if depth.levels > 0 and reaches_within(book, part, target, depth.levels - 1) {
+        reaches(book, part, target)
+      }
+    }
+  } by {
+    reaches_at(book, part, target, Depth { levels: depth.levels - 1 })
+  }
+}
+
+proof fn reaches_at(book: Book, key: Text, target: Text, depth: Depth) {
+  require reaches_within(book, key, target, depth.levels)
+  claim reaches(book, key, target)
+}

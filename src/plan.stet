@@ -3,7 +3,7 @@ import ./assessment { Assessment, keeps }
 import ./book { Book, Mistake }
 import ./expansion { Fractions }
 import ./formula { exact_mass, is_name_for }
-import ./meaning { lacks_data }
+import ./meaning { lacks_data, reaches }
 import ./names { Name }
 import ./quantities { Amount }
 import ./room { Room }
@@ -76,6 +76,20 @@ pub fn Plan.new(book: Book, name: Name, batch: Amount, oil: Name? = none) -> Pla
         == (is_passed and lacks_data(book, addition.oil.key))
   }
 
+  // **What isn't checked is told:** each name with no limit and each bottle that isn't traced, at
+  // any depth in the blend or the oil, and the blend's own limit.
+  claim if succeeds {
+    every key, _ in book.entries {
+      if reaches(book, name.key, key) or (oil is some(chosen) and reaches(book, chosen.key, key)) {
+        result.unchecked.covers(book, key)
+      }
+    }
+  }
+
+  claim if succeeds {
+    result.unchecked.own_limit == book.limits.get(name.key)?.most
+  }
+
   // No percentage is hiding in a name, where it would keep a substance from its limit.
   claim if succeeds { not book.has_stray_percentage() }
 
@@ -105,6 +119,15 @@ pub fn Plan.new(book: Book, name: Name, batch: Amount, oil: Name? = none) -> Pla
 
   // The room depends on the oil's substances too.
   reached = if oil is some(chosen) { Trace.of(book, lines + [chosen]) } else { trace }
+  proof reached.has_all_reached(book, if oil is some(chosen) { lines + [chosen] } else { lines })
+  prove every key, _ in book.entries {
+    if reaches(book, name.key, key) and key != name.key {
+      any line in lines { reaches(book, line.key, key) }
+    }
+  } by {
+    meaning.reached_by_part(book, name.key, key)
+  }
+
   unchecked = Unchecked(book, name, reached.entry_keys())
   Plan { blend: blend.name, lines, assessment, addition, unchecked }
 }

@@ -8,6 +8,8 @@ import ./quantities { Millionths, Percent }
 import ./sheet { Sheet }
 
 pub fn text(plan: Plan) -> Text {
+  claim result.contains(unchecked_notes(plan))
+
   sections = [
     weighing(plan),
     levels(plan.assessment),
@@ -126,6 +128,11 @@ fn levels(assessment: Assessment) -> Text {
 }
 
 fn unchecked_notes(plan: Plan) -> Text {
+  // No name or figure is dropped. The words around them are only tested.
+  claim every name in plan.unchecked.substances { result.contains(name.text) }
+  claim every name in plan.unchecked.bottles { result.contains(name.text) }
+  claim if plan.unchecked.own_limit is some(most) { result.contains(limit_figure(most)) }
+
   unchecked = plan.unchecked
   var notes = ""
   if not unchecked.substances.is_empty() {

@@ -4,7 +4,7 @@ part trace_rules
 import ./book { Book, Constituent, Entry, Mistake }
 import ./formula { Mass, exact_mass }
 import ./meaning {
-  Depth, has_part, is_bottle, is_limit_on, is_substance, lacks_data, lacks_data_within,
+  Depth, has_part, is_bottle, is_limit_on, is_substance, lacks_data, lacks_data_within, reaches,
 }
 import ./names { Name }
 import ./quantities { Percent }
@@ -62,6 +62,10 @@ pub fn Trace.without_data(self) -> List<Text> {
 
 // Returns the keys of the materials and blends that were reached.
 pub fn Trace.entry_keys(self) -> List<Text> {
+  claim every key: Text {
+    if has_entry(@items, key) { result.has(key) }
+  }
+
   @items.filter(item => item.contents is not :substance).map(item => item.key)
 }
 

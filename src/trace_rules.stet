@@ -74,3 +74,43 @@ proof fn lack_is_traced(book: Book, items: [Item], position: Int, key: Text, dep
     lack_is_traced(book, items, at, items[at].key, depth - 1)
   }
 }
+
+spec fn has_entry(items: [Item], key: Text) -> Bool {
+  any item in items { item.key == key and item.contents is not :substance }
+}
+
+// All that an item reaches is in the trace, for the same reason.
+proof fn reach_is_traced(book: Book, items: [Item], position: Int, key: Text, target: Text) {
+  require all_follow_book(book, items), is_at(items, position, key, false)
+  require reaches(book, key, target)
+  decreases position
+  claim has_entry(items, target)
+
+  if key != target {
+    meaning.reached_by_part(book, key, target)
+    prove every at in 0..position {
+      if items[at].contents is not :substance and reaches(book, items[at].key, target) {
+        has_entry(items, target)
+      }
+    } by {
+      reach_is_traced(book, items, at, items[at].key, target)
+    }
+  }
+}
+
+pub proof fn Trace.has_all_reached(self, book: Book, roots: [Name]) {
+  require @is_of(book, roots)
+  claim every root in roots {
+    every key: Text {
+      if reaches(book, root.key, key) { has_entry(@items, key) }
+    }
+  }
+
+  prove every i in 0..roots.size {
+    every key: Text {
+      if reaches(book, roots[i].key, key) { has_entry(@items, key) }
+    }
+  } by {
+    reach_is_traced(book, @items, @roots[i], roots[i].key, key)
+  }
+}
