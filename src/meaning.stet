@@ -102,19 +102,4 @@ pub spec fn reaches(book: Book, key: Text, target: Text) -> Bool {
 pub proof fn reached_by_part(book: Book, key: Text, target: Text) {
   require reaches(book, key, target), key != target
   claim any part, _ in book.entries { has_part(book, key, part) and reaches(book, part, target) }
-
-  prove every depth: Depth {
-    every part, _ in book.entries {
-      if depth.levels > 0 and reaches_within(book, part, target, depth.levels - 1) {
-        reaches(book, part, target)
-      }
-    }
-  } by {
-    reaches_at(book, part, target, Depth { levels: depth.levels - 1 })
-  }
-}
-
-proof fn reaches_at(book: Book, key: Text, target: Text, depth: Depth) {
-  require reaches_within(book, key, target, depth.levels)
-  claim reaches(book, key, target)
 }

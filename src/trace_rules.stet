@@ -87,7 +87,6 @@ proof fn reach_is_traced(book: Book, items: [Item], position: Int, key: Text, ta
   claim has_entry(items, target)
 
   if key != target {
-    meaning.reached_by_part(book, key, target)
     prove every at in 0..position {
       if items[at].contents is not :substance and reaches(book, items[at].key, target) {
         has_entry(items, target)
