@@ -116,10 +116,7 @@ pub fn Plan.new(book: Book, name: Name, batch: Amount, oil: Name? = none) -> Pla
   proof meaning.lacks_data_by_parts(book, name.key)
   assessment = Assessment(sheet, trace, limits, Fractions.expand(trace, limits.size))
   addition = oil.map(chosen => Addition(book, assessment, chosen))
-
-  // The room depends on the oil's substances too.
-  reached = if oil is some(chosen) { Trace.of(book, lines + [chosen]) } else { trace }
-  proof reached.has_all_reached(book, if oil is some(chosen) { lines + [chosen] } else { lines })
+  unchecked = Unchecked(book, name, reached_keys(book, lines, trace, oil))
   prove every key, _ in book.entries {
     if reaches(book, name.key, key) and key != name.key {
       any line in lines { reaches(book, line.key, key) }
@@ -128,11 +125,35 @@ pub fn Plan.new(book: Book, name: Name, batch: Amount, oil: Name? = none) -> Pla
     meaning.reached_by_part(book, name.key, key)
   }
 
-  unchecked = Unchecked(book, name, reached.entry_keys())
   Plan { blend: blend.name, lines, assessment, addition, unchecked }
 }
 
+// Returns the keys of all that's in the sheet's lines, and in the oil, since the room depends on
+// it.
+fn reached_keys(book: Book, lines: [Name], trace: Trace, oil: Name?) -> List<Text> {
+  proved require trace.is_of(book, lines)
+  claim if succeeds {
+    every key: Text {
+      if (any line in lines { reaches(book, line.key, key) })
+          or (oil is some(chosen) and reaches(book, chosen.key, key)) {
+        result.has(key)
+      }
+    }
+  }
+
+  proof trace.has_all_reached(book, lines)
+  chosen = oil else return trace.entry_keys()
+  with_oil = Trace.of(book, lines + [chosen])
+  proof with_oil.has_all_reached(book, lines + [chosen])
+  with_oil.entry_keys()
+}
+
 fn Addition.new(book: Book, assessment: Assessment, name: Name) -> Addition {
+  claim if succeeds and assessment.passes() returns is_passed {
+    (result.room is :blend_fails) == not is_passed
+      and (result.room is :oil_lacks_data(_)) == (is_passed and lacks_data(book, result.oil.key))
+  }
+
   oil = formula.find(book, name).name
   trace = Trace.of(book, [oil])
   Addition { oil, room: Room.find(assessment, trace, Fractions.expand(trace, book.limits.size)) }
