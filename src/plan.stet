@@ -141,6 +141,7 @@ fn reached_keys(book: Book, lines: [Name], trace: Trace, oil: Name?) -> List<Tex
     }
   }
 
+  // A trace that follows the book has all that its roots reach.
   proof trace.has_all_reached(book, lines)
   chosen = oil else return trace.entry_keys()
   with_oil = Trace.of(book, lines + [chosen])
