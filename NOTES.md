@@ -1,11 +1,12 @@
 # Notes
 
 ## Open questions
-- **Should `limit 0.5% - 1% eugenol` be read when you stock a `1% eugenol`?** Dashes don't count in
-  names, so it could be a limit on that dilution. But it looks like a range, and eugenol would then
-  have no limit, so it's refused under rule 8. `limit 0.5% 1% eugenol` limits the dilution.
+None.
 
 ## Rules that must always hold
+These hold with the carrier on the sheet too. A limit is one that applies: a `limit` line, or an
+`allows` line of the product that I chose.
+
 1. The weights on my sheet add up to exactly the batch weight, and my scale can show each of them.
 2. A blend passes only if the weights on the sheet, and not the formula's ideal ones, keep every
    limit with every supplier's range at its top.
@@ -20,10 +21,16 @@
 10. Every name on a supplier's line that my blend reaches either has a limit or is named in the report
     as having none.
 11. If a bottle's other lines or the blend's own limit are left out of the check, the report says so.
+12. If I run the same command at the strongest that's printed, it passes. At each higher tenth, the
+    sheet fails or the unrounded weights break a limit.
+13. Choosing a product never loosens a `limit` line, and another product's figures never affect my
+    verdict.
 
 ## Other rules
-- A limit is a percentage of the weight of the blend on the sheet. To check a diluted product, put
-  its carrier in the formula.
+- A limit is a percentage of the weight of the whole sheet, with its carrier if it has one.
+- A product may have no `allows` lines. Just the `limit` lines then apply to it.
+- A product's block ends at the next `scale`, `limit`, `material`, `blend` or `product` line, or with
+  its file.
 - The limit that binds first is the one with the largest part of its allowance used. The room for an
   oil also names the limit that stops that oil, which may be another.
 - More oil is poured on top, so the batch grows.
@@ -40,15 +47,19 @@
 - Lines end with LF or CR LF. Any other line break in the middle of a line, such as a lone CR, is a
   mistake, even in a comment, since it would hide what follows it.
 - One mistake is reported at a time. A name with a stray % is looked for once every line has been
-  read, in the limits and then in the materials.
+  read, in the limits that apply, then in the products and then in the materials.
 - A name on a `contains` line can't begin with any kind of dash, even after a whole range, as in
   `contains 72-88% - eugenol`. A range needs the keyboard's hyphen and %, so `72–88%` is a mistake.
 - A digit of any script is a digit, and so is a raised one. An invisible character, such as a soft
   hyphen or a zero-width space, isn't a break, even between two digits.
 - Rounding takes every weight down to a step of the scale, and gives the steps left over to the lines
-  that lost the most, or the earlier of a tie. It isn't steered to get under a limit.
+  that lost the most, or the earlier of a tie. It isn't steered to get under a limit, or to give the
+  blend's lines exactly their strength between them.
 - If an option is given twice, as in `--make A --make B`, only the last counts.
 - A name that's in a formula twice gets two lines on the sheet.
 - A base that's measured in ml needs a density of its own, since volumes don't always add.
-- A limit on a base counts where that base is an ingredient, and not when it's the blend being made.
-  The report then gives that limit, whether the blend passes or fails.
+- A limit on a base counts where that base is an ingredient. When it's the blend being made, the limit
+  counts only with `--for` or `--strength`. Otherwise the report gives it, pass or fail.
+- With `--for` and no strength, the sheet is 100% blend, so any lower limit on the blend fails it.
+- A carrier or an added oil doesn't count toward the blend's own limit just because the formula has it
+  too. The carrier may be the blend itself, and then all of it counts.
