@@ -24,14 +24,22 @@ pub type Makeup = no_data | composition(List<Constituent>) | formula(List<Ingred
 // A material or a blend.
 pub data Entry { name: Name, makeup: Makeup, place: Place, density: Amount? = none }
 
+// Something that's sold, with the limits on its `allows` lines.
+pub data Product { name: Name, place: Place, limits: Map<Text, Limit> = Map() }
+
 pub type Book {
   pub readonly resolution: Amount? = none,
   pub readonly limits: Map<Text, Limit> = Map(),
   pub readonly entries: Map<Text, Entry> = Map(),
+  pub readonly products: Map<Text, Product> = Map(),
 }
   // The maps are by the names' keys.
   claim every key, limit in @limits { limit.name.key == key }
   claim every key, entry in @entries { entry.name.key == key }
+  claim every key, product in @products { product.name.key == key }
+  claim every _, product in @products {
+    every key, limit in product.limits { limit.name.key == key }
+  }
 
 pub fn Book.new() -> Book { Book {} }
 
@@ -57,9 +65,13 @@ spec fn Book.is_stray(self, name: Name) -> Bool {
 }
 
 pub spec fn Book.has_stray_percentage(self) -> Bool {
-  (any _, limit in @limits { @is_stray(limit.name) }) or any _, entry in @entries {
-    entry.makeup is :composition(listed) and any each in listed { @is_stray(each.name) }
-  }
+  (any _, limit in @limits { @is_stray(limit.name) })
+    or (any _, product in @products {
+      any _, limit in product.limits { @is_stray(limit.name) }
+    })
+    or any _, entry in @entries {
+      entry.makeup is :composition(listed) and any each in listed { @is_stray(each.name) }
+    }
 }
 
 // Refuses a second percentage that was read as part of a name. This has to wait for the whole book,
@@ -68,6 +80,10 @@ pub fn Book.check_names(self) {
   claim fails == @has_stray_percentage()
 
   for _, limit in @limits { @check_name(limit.name, limit.place) }
+  for _, product in @products {
+    for _, limit in product.limits { @check_name(limit.name, limit.place) }
+  }
+
   for _, entry in @entries {
     if entry.makeup is :composition(listed) {
       for each in listed { @check_name(each.name, each.place) }
@@ -102,9 +118,12 @@ type BadLine { message: Text }
 
 fn bad(take message: Text) -> BadLine { BadLine { message } }
 
+// What the last lines have been describing, by its key.
+type Block = outside | entry(Text) | product(Text)
+
 // Adds the lines of one file.
 pub fn Book.add_file(edit self, file: Str, text: Str) {
-  var open_key: Text? = none
+  var block = Block.outside
   for index, typed in text.lines() {
     place = Place { file, line: index + 1 }
     if has_line_break(unicode.trim(typed)) {
@@ -113,7 +132,7 @@ pub fn Book.add_file(edit self, file: Str, text: Str) {
 
     line = unicode.words(typed).join(" ")
     if line.is_empty() or line.starts_with("#") { continue }
-    @add_line(line, place, edit open_key) catch e { fail Mistake { message: e.message, place } }
+    @add_line(line, place, edit block) catch e { fail Mistake { message: e.message, place } }
   }
 }
 
@@ -123,8 +142,7 @@ fn has_line_break(text: Str) -> Bool {
   text.chars.any(char => char is '\u{b}'..='\r' | '\u{85}' | '\u{2028}' | '\u{2029}')
 }
 
-// `open_key` is that of the material or blend that the last lines have been describing.
-fn Book.add_line(edit self, line: Str, place: Place, edit open_key: Text?) {
+fn Book.add_line(edit self, line: Str, place: Place, edit block: Block) {
   // A trailing comment that became part of a substance's name would hide it from its limit.
   if line.has('#') {
     fail bad("a comment needs a line of its own, and a name can't have a #")
@@ -139,21 +157,30 @@ fn Book.add_line(edit self, line: Str, place: Place, edit open_key: Text?) {
   match word {
     "scale" => {
       @set_resolution(rest)
-      open_key = none
+      block = :outside
     }
     "limit" => {
-      @add_limit(rest, place)
-      open_key = none
+      add_limit(edit @limits, read_limit(word, rest, place))
+      block = :outside
     }
-    "material" => open_key = @add_entry(Entry { name: Name(rest), makeup: :no_data, place })
-    "blend" => open_key = @add_entry(Entry { name: Name(rest), makeup: :formula([]), place })
-    else => {
-      key = open_key else fail bad("expected scale, limit, material or blend")
-      edit entry = @entries.get(key) else panic("the open entry was added")
-      match word {
-        "density" => entry.set_density(rest)
-        "contains" => entry.add_constituent(rest, place)
-        else => entry.add_ingredient(line, place)
+    "material" => block = :entry(@add_entry(Entry { name: Name(rest), makeup: :no_data, place }))
+    "blend" => block = :entry(@add_entry(Entry { name: Name(rest), makeup: :formula([]), place }))
+    "product" => block = :product(@add_product(Name(rest), place))
+    "allows" => {
+      :product(key) = block else fail bad("only a product has 'allows' lines")
+      edit product = @products.get(key) else panic("the open product was added")
+      add_limit(edit product.limits, read_limit(word, rest, place))
+    }
+    else => match block {
+      :outside => fail bad("expected scale, limit, material or blend")
+      :product(_) => fail bad("a product takes only lines like 'allows 0.5% eugenol'")
+      :entry(key) => {
+        edit entry = @entries.get(key) else panic("the open entry was added")
+        match word {
+          "density" => entry.set_density(rest)
+          "contains" => entry.add_constituent(rest, place)
+          else => entry.add_ingredient(line, place)
+        }
       }
     }
   }
@@ -174,20 +201,31 @@ fn Book.set_resolution(edit self, text: Str) {
     else fail bad("expected a line like 'scale 0.01 g', with {amount_rule}")
 }
 
-fn read_limit(text: Str, place: Place) -> Limit {
+// `word` is the one that began the line.
+fn read_limit(word: Str, text: Str, place: Place) -> Limit {
   measure = Measure.split(text)
   name = Name(measure.name)
   if read_percent(measure.number) is some(most) and measure.unit == "%" and name.key != "" {
     return Limit { name, most, place }
   }
 
-  fail bad("expected a line like 'limit 0.5% eugenol', from 0 to 100% in up to 9 places")
+  fail bad("expected a line like '{word} 0.5% eugenol', from 0 to 100% in up to 9 places")
 }
 
-fn Book.add_limit(edit self, text: Str, place: Place) {
-  limit = read_limit(text, place)
-  if @limits.has(limit.name.key) { fail bad("{limit.name.text} already has a limit") }
-  @limits[limit.name.key] = limit
+fn add_limit(edit limits: Map<Text, Limit>, take limit: Limit) {
+  if limits.has(limit.name.key) { fail bad("{limit.name.text} already has a limit") }
+  limits[limit.name.key] = limit
+}
+
+// Returns the product's key.
+fn Book.add_product(edit self, name: Name, place: Place) -> Text {
+  if name.key.is_empty() { fail bad("expected a name") }
+  if @products.get(name.key) is some(first) {
+    fail bad("{name.text} is already a product, at {first.place.file}:{first.place.line}")
+  }
+
+  @products[name.key] = Product { name, place }
+  name.key
 }
 
 // Returns the entry's key.

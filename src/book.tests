@@ -15,6 +15,9 @@ const sample = """
   blend Spice
     2 ml clove  BUD
     8g Jojoba
+
+  product Soap
+    allows 1% eugenol
   """
 
 fn at(line: Int) -> Place { Place { file: "book", line } }
@@ -120,4 +123,35 @@ test "a damaged book is read or refused" (position: u16, new_byte: u8?) {
     expect e.place is not none
     return
   }
+}
+
+test "a product has its own limits, and may share a name with a material or a blend" {
+  book = book_of("limit 1% x;{each("material", "blend")} a;product A;allows 2% X;product b")
+  expect book.limits.values() == [Limit { name: Name("x"), most: 1, place: at(1) }]
+  expect book.products.values().map(product => (product.name.text, product.limits.values()))
+    == [("A", [Limit { name: Name("X"), most: 2, place: at(4) }]), ("b", [])]
+}
+
+test "a product takes only allows lines, which belong nowhere else" {
+  expect is_refused("product p;" + each("contains 1% x", "density 1 g/ml", "1 g a"), "takes only")
+  before = each("", "product p;") + each("material a", "blend a", "limit 1% y", "scale 1 g")
+  expect is_refused("{before};allows 1% x", "only a product")
+
+  var book = book_of("product p")
+  expect book.add_file("next", "allows 1% x") fails Mistake { .. }
+}
+
+test "a malformed or repeated product or allows line is refused" {
+  expect is_refused(each("product", "product -"), "expected a name")
+  text = each("", "1%", "1% -", "1 g a", "1-2% a", "<1% a", "101% a", "0.0000000001% a")
+  expect is_refused("product p;allows {text}", "allows 0.5%")
+  expect is_refused("product Body oil;product body-OIL", "already a product, at book:1")
+  expect is_refused("product p;allows 1% a b;allows 2% AB", "already has a limit")
+}
+
+test "a name with a % on an allows line needs a material or a blend, and a product won't do" {
+  start = "product p;product q;allows 0.5% "
+  book_of(start + "1% x;material 1% x").check_names()
+  book = book_of(start + each("1% x", "1% x;product 1% x", "- 1% x;material 1% x"))
+  expect book.check_names() fails Mistake { place: some(Place { line: 3, .. }), .. }
 }
