@@ -1,4 +1,4 @@
-// blend FILE... --make NAME --batch GRAMS [--more OIL]
+// blend FILE... --make NAME --batch GRAMS [--for PRODUCT] [--more OIL]
 import cli
 import io
 import system
@@ -11,16 +11,21 @@ import ./report
 // Prints a weighing sheet for a perfume blend, and checks it against your limits. Exits with 0 if
 // it passes, 1 if it doesn't, and 2 for a mistake in the book or the command.
 data Options {
-  files: Files,   // the formula book, in one file or several
-  make: Text,     // the blend to weigh
-  batch: Amount,  // how many grams to make
-  more: Text?,    // an oil to find the room for
+  files: Files,    // the formula book, in one file or several
+  make: Text,      // the blend to weigh
+  batch: Amount,   // how many grams to make
+  product: Text?,  // a product whose limits apply as well
+  more: Text?,     // an oil to find the room for
 }
 
 type Files = List<cli.File> where it.size > 0
 
 Options is cli.Cli {
-  files as "FILE", make as "--make NAME", batch as "--batch GRAMS", more as "--more OIL"
+  files as "FILE",
+  make as "--make NAME",
+  batch as "--batch GRAMS",
+  product as "--for PRODUCT",
+  more as "--more OIL"
 }
 
 fn read_book(files: [cli.File]) -> Book {
@@ -35,7 +40,8 @@ fn read_book(files: [cli.File]) -> Book {
 
 fn make_plan(options: Options) -> Plan {
   oil = options.more.map(typed => Name(typed))
-  Plan(read_book(options.files), Name(options.make), options.batch, oil)
+  product = options.product.map(typed => Name(typed))
+  Plan(read_book(options.files).for_product(product), Name(options.make), options.batch, oil)
 }
 
 fn report_mistake(mistake: Mistake) -> u8 {
@@ -50,6 +56,15 @@ fn main() -> u8 {
       name == Name(asked.make)
         and batch == asked.batch
         and oil == asked.more.map(typed => Name(typed))
+    }
+  }
+
+  // Its limits are those of the product on the command line.
+  claim before Plan.new(applied, _, _, _) {
+    any cli.read<Options>(_, _, _, _, _) returned asked {
+      any Book.for_product(_, product) returned chosen {
+        product == asked.product.map(typed => Name(typed)) and identical(applied, chosen)
+      }
     }
   }
 

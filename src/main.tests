@@ -621,3 +621,105 @@ test "all that wasn't checked is in one paragraph, in a blend that fails too" wi
       """)
   })
 }
+
+const stock = """
+  scale 0.01 g
+  limit 0.01% methyl eugenol
+  limit 1% eugenol
+  material Clove bud
+    contains 72-88% eugenol
+  material Rose otto
+    density 0.8 g/ml
+    contains 15-22% geraniol
+    contains 0.8-2% methyl eugenol
+  material Cedar
+    contains nothing restricted
+  material Jojoba
+    contains nothing restricted
+  material Clove macerate
+    contains 0.5-1.2% eugenol
+  material Market oil
+  blend Spice
+    1 g Clove bud
+    0.5 ml Rose otto
+    8.6 g Cedar
+  blend Woods
+    1 g Rose otto
+    79 g Cedar
+  blend Light spice
+    1 g Spice
+    19 g Jojoba
+
+  """
+
+const products = """
+  product Body oil
+    allows 2% geraniol
+    allows 0.5% Eugenol
+    allows 0.02% methyleugenol
+  product Lip balm
+    allows 0.3% eugenol
+    allows 2% Spice
+
+  """
+
+test "a product's lower figure applies, with the limit line's spelling and place" with scenarios {
+  arguments = "--make 'Light spice' --batch 30 --for 'Body oil'"
+  blend(stock + products, arguments, run => {
+    expect run.exit_code == 0
+    expect run.stdout == """
+      Light spice, for Body oil: 30.00 g, weighed to 0.01 g
+
+        Ingredient    Weigh  Scale reads
+        Spice        1.50 g       1.50 g
+        Jojoba      28.50 g      30.00 g
+
+        Restricted        Level  Limit   Used
+        methyl eugenol  0.0040%  0.01%  40.0%
+        eugenol         0.4400%   0.5%  88.0%
+        geraniol        0.0440%     2%   2.2%
+
+      Binds first: eugenol, which comes from
+        Spice  0.4400%
+
+      PASS: every limit is kept.
+
+      """
+  })
+}
+
+test "the products are named as not checked, last, unless one is chosen" with scenarios {
+  (option, notes) = each(
+    ("", "Woods is limited to 100% of a blend that uses it.\nNot checked for: Body oil; Lip balm."),
+    ("--for lipbalm", "Limited, but nowhere else in the book: Body oil."),
+  )
+  book =
+    stock + products + "allows 1% Body oil;{if option == "" { "limit 100% woods" } else { "" }}"
+  blend(book, "--make Woods --batch 8 {option}", run => {
+    expect run.stdout.contains("\n\nDeclared, but with no limit: geraniol.\n{notes}\n\n")
+  })
+}
+
+const unlimited =
+  "scale 1 g;material m;contains 1% x;blend a;1 g m;product Bare;product Soap;allows 1% x"
+
+test "a book may do without limit lines" with scenarios {
+  blend(unlimited, "--make a --batch 1 --for soap", run => { expect run.exit_code == 0 })
+}
+
+test "it's a mistake if the product is unknown, or no limit applies" with scenarios {
+  (option, message) = each(
+    ("--for a", "no product is called a"),
+    ("--for bare", "no limit applies, so Bare needs a line like 'allows 0.5% eugenol'"),
+    ("", "without --for, the book needs a line like 'limit 0.5% eugenol'"),
+  )
+  expect_mistake(unlimited, "--make a --batch 1 {option}", message)
+}
+
+test "a range on an allows line stops the run, whichever product is chosen" with scenarios {
+  expect_mistake(
+    stock + products + "allows 0.5% - 1% geraniol",
+    "--make 'Light spice' --batch 30 {each("", "--for 'Body oil'", "--for 'Lip balm'")}",
+    "book:34: the name '- 1% geraniol' has a %, but no material or blend is called that",
+  )
+}

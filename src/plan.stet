@@ -16,6 +16,7 @@ pub data Addition { oil: Name, room: Room }
 // `lines` has a name for each weight on the assessment's sheet.
 pub data Plan {
   blend: Name,
+  product: Name?,
   lines: List<Name>,
   assessment: Assessment,
   addition: Addition?,
@@ -90,6 +91,11 @@ pub fn Plan.new(book: Book, name: Name, batch: Amount, oil: Name? = none) -> Pla
     result.unchecked.own_limit == book.limits.get(name.key)?.most
   }
 
+  // If no product was chosen, each is named as not checked.
+  claim if succeeds and book.chosen_product is none {
+    result.unchecked.products == book.products.values().map(product => product.name)
+  }
+
   // No percentage is hiding in a name, where it would keep a substance from its limit.
   claim if succeeds { not book.has_stray_percentage() }
 
@@ -99,9 +105,7 @@ pub fn Plan.new(book: Book, name: Name, batch: Amount, oil: Name? = none) -> Pla
 
   // If the file of limits was forgotten, anything would pass.
   limits = book.limits.values()
-  if limits.is_empty() {
-    fail Mistake { message: "the book needs a line like 'limit 0.5% eugenol'" }
-  }
+  if limits.is_empty() { fail Mistake { message: how_to_get_limits(book) } }
 
   blend = formula.find(book, name)
   portions = formula.portions(book, blend)
@@ -125,7 +129,17 @@ pub fn Plan.new(book: Book, name: Name, batch: Amount, oil: Name? = none) -> Pla
     meaning.reached_by_part(book, name.key, key)
   }
 
-  Plan { blend: blend.name, lines, assessment, addition, unchecked }
+  Plan { blend: blend.name, product: book.chosen_product, lines, assessment, addition, unchecked }
+}
+
+fn how_to_get_limits(book: Book) -> Text {
+  if book.chosen_product is some(product) {
+    "no limit applies, so {product.text} needs a line like 'allows 0.5% eugenol'"
+  } else if book.products.is_empty() {
+    "the book needs a line like 'limit 0.5% eugenol'"
+  } else {
+    "without --for, the book needs a line like 'limit 0.5% eugenol'"
+  }
 }
 
 // Returns the keys of all that's in the sheet's lines, and in the oil, since the room depends on

@@ -65,6 +65,12 @@ fn indented_table(rows: [List<Text>], alignments: [unicode.Align]) -> Text {
   unicode.format_table(rows, alignments).lines().map(line => "  {line}\n").join("")
 }
 
+fn title(plan: Plan) -> Text {
+  var words = plan.blend.text
+  if plan.product is some(product) { words.add(", for {product.text}") }
+  words
+}
+
 fn weighing(plan: Plan) -> Text {
   sheet = plan.assessment.sheet
   var rows: List<List<Text>> = [["Ingredient", "Weigh", "Scale reads"]]
@@ -77,7 +83,7 @@ fn weighing(plan: Plan) -> Text {
   }
 
   batch = grams(sheet.batch, sheet)
-  "{plan.blend.text}: {batch}, weighed to {grams(sheet.resolution, sheet)}\n\n"
+  "{title(plan)}: {batch}, weighed to {grams(sheet.resolution, sheet)}\n\n"
     + indented_table(rows, [:left, :right, :right])
 }
 
@@ -131,6 +137,7 @@ fn unchecked_notes(plan: Plan) -> Text {
   // No name or figure is dropped. The words around them are only tested.
   claim every name in plan.unchecked.substances { result.contains(name.text) }
   claim every name in plan.unchecked.bottles { result.contains(name.text) }
+  claim every name in plan.unchecked.products { result.contains(name.text) }
   claim if plan.unchecked.own_limit is some(most) { result.contains(limit_figure(most)) }
 
   unchecked = plan.unchecked
@@ -151,6 +158,11 @@ fn unchecked_notes(plan: Plan) -> Text {
 
   if unchecked.own_limit is some(most) {
     notes.add("{plan.blend.text} is limited to {limit_figure(most)} of a blend that uses it.\n")
+  }
+
+  if not unchecked.products.is_empty() {
+    names = unchecked.products.map(name => name.text)
+    notes.add("Not checked for: {listed(names)}.\n")
   }
 
   notes

@@ -10,6 +10,7 @@ pub data Unchecked {
   limits: List<Text>,      // on nothing that's in the book
   bottles: List<Name>,     // named by a supplier, but with lines that weren't traced
   own_limit: Percent?,     // on the blend that's being made
+  products: List<Name>,    // all that the book has, unless one was chosen
 }
 
 spec fn has_key(names: [Name], key: Text) -> Bool {
@@ -57,11 +58,13 @@ pub fn Unchecked.new(book: Book, blend: Name, reached: [Text]) -> Unchecked {
   claim every material in reached { result.covers(book, material) }
   claim result.own_limit == book.limits.get(blend.key)?.most
 
+  products = if book.chosen_product is none { book.products.values() } else { [] }
   Unchecked {
     substances: without_limit(book, reached),
     limits: book.unmatched_limits(),
     bottles: untraced_bottles(book, reached),
     own_limit: book.limits.get(blend.key)?.most,
+    products: products.map(product => product.name),
   }
 }
 
