@@ -723,3 +723,12 @@ test "a range on an allows line stops the run, whichever product is chosen" with
     "book:34: the name '- 1% geraniol' has a %, but no material or blend is called that",
   )
 }
+
+test "in a product, all of the sheet counts toward a limit on the blend" with scenarios {
+  limit = each("allows", "limit") + " 1% light spice"
+  blend(stock + products + limit, "--make 'Light spice' --batch 30 --for 'Lip balm'", run => {
+    expect run.exit_code == 1 and not run.stdout.contains("is limited to")
+    expect run.stdout.contains("  light spice     100.0000%     1%  10000.0%  OVER\n")
+    expect run.stdout.contains("comes from\n  Spice    5.0000%\n  Jojoba  95.0000%\n")
+  })
+}

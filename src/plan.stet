@@ -5,6 +5,7 @@ import ./expansion { Fractions }
 import ./formula { exact_mass, is_name_for }
 import ./meaning { lacks_data, reaches }
 import ./names { Name }
+import ./own_limit
 import ./quantities { Amount }
 import ./room { Room }
 import ./sheet { Sheet }
@@ -41,11 +42,14 @@ pub fn Plan.new(book: Book, name: Name, batch: Amount, oil: Name? = none) -> Pla
       and every i in 0..ingredients.size { is_name_for(book, ingredients[i].name, result.lines[i]) }
   }
 
-  // **The levels are those of the sheet's own lines.** Python's arithmetic is only tested.
+  // **The levels are those of the sheet's own lines,** which in a finished product count toward a
+  // limit on the blend too. Python's arithmetic is only tested.
   claim if succeeds {
+    counted = result.assessment.levels.map(level => level.shares)
+    blend_lines = if book.chosen_product is none { 0 } else { result.lines.size }
     any Fractions.expand(traced, _) returned shares {
       traced.is_of(book, result.lines)
-        and result.assessment.levels.map(level => level.shares) == shares
+        and own_limit.is_counted(counted, shares, book.limits.values(), name, blend_lines)
     }
   }
 
@@ -78,7 +82,7 @@ pub fn Plan.new(book: Book, name: Name, batch: Amount, oil: Name? = none) -> Pla
   }
 
   // **What isn't checked is told:** each name with no limit and each bottle that isn't traced, at
-  // any depth in the blend or the oil, and the blend's own limit.
+  // any depth in the blend or the oil, and the blend's own limit where it doesn't apply.
   claim if succeeds {
     every key, _ in book.entries {
       if reaches(book, name.key, key) or (oil is some(chosen) and reaches(book, chosen.key, key)) {
@@ -88,7 +92,8 @@ pub fn Plan.new(book: Book, name: Name, batch: Amount, oil: Name? = none) -> Pla
   }
 
   claim if succeeds {
-    result.unchecked.own_limit == book.limits.get(name.key)?.most
+    result.unchecked.own_limit
+      == if book.chosen_product is none { book.limits.get(name.key)?.most } else { none }
   }
 
   // If no product was chosen, each is named as not checked.
@@ -118,9 +123,12 @@ pub fn Plan.new(book: Book, name: Name, batch: Amount, oil: Name? = none) -> Pla
   lines = portions.map(portion => portion.name)
   trace = Trace.of(book, lines)
   proof meaning.lacks_data_by_parts(book, name.key)
-  assessment = Assessment(sheet, trace, limits, Fractions.expand(trace, limits.size))
+  is_finished = book.chosen_product is not none
+  own_lines = if is_finished { portions.size } else { 0 }
+  expanded = own_limit.count_lines(Fractions.expand(trace, limits.size), limits, name, own_lines)
+  assessment = Assessment(sheet, trace, limits, expanded)
   addition = oil.map(chosen => Addition(book, assessment, chosen))
-  unchecked = Unchecked(book, name, reached_keys(book, lines, trace, oil))
+  unchecked = Unchecked(book, name, reached_keys(book, lines, trace, oil), is_finished)
   prove every key, _ in book.entries {
     if reaches(book, name.key, key) and key != name.key {
       any line in lines { reaches(book, line.key, key) }

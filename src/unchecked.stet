@@ -9,7 +9,7 @@ pub data Unchecked {
   substances: List<Name>,  // declared, but with no limit
   limits: List<Text>,      // on nothing that's in the book
   bottles: List<Name>,     // named by a supplier, but with lines that weren't traced
-  own_limit: Percent?,     // on the blend that's being made
+  own_limit: Percent?,     // on the blend that's being made, unless it's a finished product
   products: List<Name>,    // all that the book has, unless one was chosen
 }
 
@@ -54,16 +54,16 @@ pub spec fn Unchecked.covers(self, book: Book, material: Text) -> Bool {
 }
 
 // `reached` has the keys of the materials and blends that are in the blend or the chosen oil.
-pub fn Unchecked.new(book: Book, blend: Name, reached: [Text]) -> Unchecked {
+pub fn Unchecked.new(book: Book, blend: Name, reached: [Text], is_finished: Bool) -> Unchecked {
   claim every material in reached { result.covers(book, material) }
-  claim result.own_limit == book.limits.get(blend.key)?.most
+  claim result.own_limit == if is_finished { none } else { book.limits.get(blend.key)?.most }
 
   products = if book.chosen_product is none { book.products.values() } else { [] }
   Unchecked {
     substances: without_limit(book, reached),
     limits: book.unmatched_limits(),
     bottles: untraced_bottles(book, reached),
-    own_limit: book.limits.get(blend.key)?.most,
+    own_limit: if is_finished { none } else { book.limits.get(blend.key)?.most },
     products: products.map(product => product.name),
   }
 }
