@@ -1,7 +1,8 @@
 // Rounds a formula to the weights that the scale can show.
-import decimal
+import big { Integer }
 import ./formula { Mass }
 import ./quantities { Amount, Millionths }
+import ./rounding
 
 // There's a weight in grams for each line of the formula.
 pub type Sheet {
@@ -34,8 +35,7 @@ pub fn Sheet.weigh(masses: [Mass], batch: Amount, resolution: Amount) -> Sheet? 
   claim if result is some(sheet) { sheet.follows(masses) }
 
   if batch.units % resolution.units != 0 { return none }
-  steps = decimal.split_by_weights(batch.units / resolution.units, masses)
-    else panic("every mass is positive")
+  steps = rounding.split(batch.units / resolution.units, masses.map(mass => Integer.from_int(mass)))
   Sheet { batch, resolution, weights: steps.map(count => Millionths(resolution) * count) }
 }
 
