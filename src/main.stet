@@ -1,8 +1,10 @@
-// blend FILE... --make NAME --batch GRAMS [--for PRODUCT] [--more OIL]
+// blend FILE... --make NAME --batch GRAMS [--for PRODUCT] [--strength PERCENT --in CARRIER]
+//   [--more OIL]
 import cli
 import io
 import system
 import ./book { Book, Mistake }
+import ./dilution { Dilution, Strength }
 import ./names { Name }
 import ./plan { Plan }
 import ./quantities { Amount }
@@ -11,12 +13,14 @@ import ./report
 // Prints a weighing sheet for a perfume blend, and checks it against your limits. Exits with 0 if
 // it passes, 1 if it doesn't, and 2 for a mistake in the book or the command.
 data Options {
-  files: Files,    // the formula book, in one file or several
-  make: Text,      // the blend to weigh
-  batch: Amount,   // how many grams to make
-  product: Text?,  // a product whose limits apply as well
-  more: Text?,     // an oil to find the room for
-}
+  files: Files,         // the formula book, in one file or several
+  make: Text,           // the blend to weigh
+  batch: Amount,        // how many grams to make
+  product: Text?,       // a product whose limits apply as well
+  strength: Strength?,  // the percentage of the batch, by weight, that's blend
+  carrier: Text?,       // what the rest of the batch is
+  more: Text?,          // an oil to find the room for
+} where (strength is none) == (carrier is none), "--strength and --in need each other"
 
 type Files = List<cli.File> where it.size > 0
 
@@ -25,6 +29,8 @@ Options is cli.Cli {
   make as "--make NAME",
   batch as "--batch GRAMS",
   product as "--for PRODUCT",
+  strength as "--strength PERCENT",
+  carrier as "--in CARRIER",
   more as "--more OIL"
 }
 
@@ -41,7 +47,17 @@ fn read_book(files: [cli.File]) -> Book {
 fn make_plan(options: Options) -> Plan {
   oil = options.more.map(typed => Name(typed))
   product = options.product.map(typed => Name(typed))
-  Plan(read_book(options.files).for_product(product), Name(options.make), options.batch, oil)
+  dilution = options.strength.map(strength => {
+    Dilution { strength, carrier: Name(options.carrier else panic("it comes with a strength")) }
+  })
+
+  Plan(
+    read_book(options.files).for_product(product),
+    Name(options.make),
+    options.batch,
+    oil,
+    dilution,
+  )
 }
 
 fn report_mistake(mistake: Mistake) -> u8 {
@@ -50,17 +66,20 @@ fn report_mistake(mistake: Mistake) -> u8 {
 }
 
 fn main() -> u8 {
-  // The plan is for the blend, the batch and the oil on the command line.
-  claim before Plan.new(_, name, batch, oil) {
+  // The plan is for the blend, the batch, the oil, the strength and the carrier on the command
+  // line.
+  claim before Plan.new(_, name, batch, oil, dilution) {
     any cli.read<Options>(_, _, _, _, _) returned asked {
       name == Name(asked.make)
         and batch == asked.batch
         and oil == asked.more.map(typed => Name(typed))
+        and dilution?.strength == asked.strength
+        and dilution?.carrier == asked.carrier.map(typed => Name(typed))
     }
   }
 
   // Its limits are those of the product on the command line.
-  claim before Plan.new(applied, _, _, _) {
+  claim before Plan.new(applied, _, _, _, _) {
     any cli.read<Options>(_, _, _, _, _) returned asked {
       any Book.for_product(_, product) returned chosen {
         product == asked.product.map(typed => Name(typed)) and identical(applied, chosen)
@@ -72,7 +91,7 @@ fn main() -> u8 {
   // exception is for --help.
   claim if result == 0 {
     cli.read<Options> failed _
-      or any Plan.new(_, _, _, _) returned made {
+      or any Plan.new(_, _, _, _, _) returned made {
         made.assessment.passes() and io.printed() == report.text(made)
       }
   }

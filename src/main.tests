@@ -732,3 +732,21 @@ test "in a product, all of the sheet counts toward a limit on the blend" with sc
     expect run.stdout.contains("comes from\n  Spice    5.0000%\n  Jojoba  95.0000%\n")
   })
 }
+
+test "the heading has the strength, and the carrier as the book describes it" with scenarios {
+  (typed, shown) = each(("10.0", "10"), ("0.000001", "0.000001"), ("99.999990", "99.99999"))
+  blend(stock, "--make spice --batch 1 --strength {typed} --in JO-JOBA", run => {
+    expect run.stdout.starts_with("Spice at {shown}% in Jojoba: 1.00 g, weighed to 0.01 g\n")
+  })
+}
+
+test "a strength needs a carrier in the book, and a figure between 0 and 100" with scenarios {
+  (options, words) = each(
+    (each("--strength 5", "--in Jojoba"), "need each other"),
+    ("--strength 5 --in Almond", "no material or blend is called Almond"),
+    ("--in Jojoba --strength " + each("0", "100", "-5", "5.0000001", "5%", "''"), "--strength"),
+  )
+  blend(stock, "--make Spice --batch 30 {options}", run => {
+    expect run.exit_code == 2 and run.stdout == "" and run.stderr.contains(words)
+  })
+}

@@ -1,6 +1,7 @@
 // Works out all that's printed, from the book and what the blender asked for.
 import ./assessment { Assessment, keeps }
 import ./book { Book, Mistake }
+import ./dilution { Dilution, exact_proportions }
 import ./expansion { Fractions }
 import ./formula { exact_mass, is_name_for }
 import ./meaning { lacks_data, reaches }
@@ -17,6 +18,7 @@ pub data Addition { oil: Name, room: Room }
 // `lines` has a name for each weight on the assessment's sheet.
 pub data Plan {
   blend: Name,
+  dilution: Dilution?,
   product: Name?,
   lines: List<Name>,
   assessment: Assessment,
@@ -24,7 +26,19 @@ pub data Plan {
   unchecked: Unchecked,
 }
 
-pub fn Plan.new(book: Book, name: Name, batch: Amount, oil: Name? = none) -> Plan {
+spec fn sheet_lacks_data(book: Book, blend: Name, carrier: Name?) -> Bool {
+  lacks_data(book, blend.key) or (carrier is some(rest) and lacks_data(book, rest.key))
+}
+
+pub fn Plan.new(
+  book: Book,
+  name: Name,
+  batch: Amount,
+  oil: Name? = none,
+  asked: Dilution? = none,
+) -> Plan {
+  spec is_base = book.chosen_product is none and asked is none
+
   // The sheet is for the batch that was asked for, on the book's scale, and no limit is left out.
   claim if succeeds {
     result.assessment.sheet.batch == batch
@@ -32,33 +46,46 @@ pub fn Plan.new(book: Book, name: Name, batch: Amount, oil: Name? = none) -> Pla
       and result.assessment.levels.map(level => level.limit) == book.limits.values()
   }
 
-  // **The sheet is the formula of the blend that was asked for.**
+  // **The sheet is the formula of the blend that was asked for,** and then any carrier.
   claim if succeeds {
     book.entries.get(name.key) is some(entry)
       and result.blend == entry.name
       and entry.makeup is :formula(ingredients)
-      and result.assessment.sheet.follows(ingredients.map(line => exact_mass(book, line)))
-      and result.lines.size == ingredients.size
+      and result.assessment.sheet.follows(
+        exact_proportions(ingredients.map(line => exact_mass(book, line)), asked?.strength)
+      )
+      and result.lines.size == ingredients.size + (if asked is none { 0 } else { 1 })
       and every i in 0..ingredients.size { is_name_for(book, ingredients[i].name, result.lines[i]) }
+  }
+
+  claim if succeeds and asked is some(wanted) {
+    result.lines.last() is some(carrier) and is_name_for(book, wanted.carrier, carrier)
   }
 
   // **The levels are those of the sheet's own lines,** which in a finished product count toward a
   // limit on the blend too. Python's arithmetic is only tested.
   claim if succeeds {
     counted = result.assessment.levels.map(level => level.shares)
-    blend_lines = if book.chosen_product is none { 0 } else { result.lines.size }
+    blend_lines = result.lines.size - (if asked is none { 0 } else { 1 })
     any Fractions.expand(traced, _) returned shares {
       traced.is_of(book, result.lines)
-        and own_limit.is_counted(counted, shares, book.limits.values(), name, blend_lines)
+        and own_limit.is_counted(
+          counted,
+          shares,
+          book.limits.values(),
+          name,
+          if is_base { 0 } else { blend_lines },
+        )
     }
   }
 
   // **A blend that lacks data never passes,** and any other does if it keeps its limits.
   claim if succeeds and result.assessment.passes() returns is_passed {
     is_passed
-      == (not lacks_data(book, name.key) and every level in result.assessment.levels {
-        keeps(result.assessment.sheet, level.shares, level.limit)
-      })
+      == (not sheet_lacks_data(book, name, asked?.carrier)
+        and every level in result.assessment.levels {
+          keeps(result.assessment.sheet, level.shares, level.limit)
+        })
   }
 
   // **The room is for the oil that was chosen,** on top of this sheet.
@@ -82,18 +109,20 @@ pub fn Plan.new(book: Book, name: Name, batch: Amount, oil: Name? = none) -> Pla
   }
 
   // **What isn't checked is told:** each name with no limit and each bottle that isn't traced, at
-  // any depth in the blend or the oil, and the blend's own limit where it doesn't apply.
+  // any depth in the blend, the carrier or the oil, and the blend's own limit where it doesn't
+  // apply.
   claim if succeeds {
     every key, _ in book.entries {
-      if reaches(book, name.key, key) or (oil is some(chosen) and reaches(book, chosen.key, key)) {
+      if reaches(book, name.key, key)
+          or (asked is some(wanted) and reaches(book, wanted.carrier.key, key))
+          or (oil is some(chosen) and reaches(book, chosen.key, key)) {
         result.unchecked.covers(book, key)
       }
     }
   }
 
   claim if succeeds {
-    result.unchecked.own_limit
-      == if book.chosen_product is none { book.limits.get(name.key)?.most } else { none }
+    result.unchecked.own_limit == if is_base { book.limits.get(name.key)?.most } else { none }
   }
 
   // If no product was chosen, each is named as not checked.
@@ -117,13 +146,15 @@ pub fn Plan.new(book: Book, name: Name, batch: Amount, oil: Name? = none) -> Pla
   masses = portions.map(portion => portion.mass)
   prove blend.makeup is :formula(ingredients)
     and masses == ingredients.map(line => exact_mass(book, line))
-  sheet = Sheet.weigh(masses, batch, resolution)
+  sheet = Sheet.weigh(masses, batch, resolution, asked?.strength)
     else fail Mistake { message: "the batch isn't a whole number of the scale's steps" }
 
-  lines = portions.map(portion => portion.name)
+  diluted = asked.map(each => Dilution { ..each, carrier: formula.find(book, each.carrier).name })
+  var lines = portions.map(portion => portion.name)
+  if diluted is some(found) { lines.push(found.carrier) }
   trace = Trace.of(book, lines)
   proof meaning.lacks_data_by_parts(book, name.key)
-  is_finished = book.chosen_product is not none
+  is_finished = book.chosen_product is not none or asked is not none
   own_lines = if is_finished { portions.size } else { 0 }
   expanded = own_limit.count_lines(Fractions.expand(trace, limits.size), limits, name, own_lines)
   assessment = Assessment(sheet, trace, limits, expanded)
@@ -137,7 +168,15 @@ pub fn Plan.new(book: Book, name: Name, batch: Amount, oil: Name? = none) -> Pla
     meaning.reached_by_part(book, name.key, key)
   }
 
-  Plan { blend: blend.name, product: book.chosen_product, lines, assessment, addition, unchecked }
+  Plan {
+    blend: blend.name,
+    dilution: diluted,
+    product: book.chosen_product,
+    lines,
+    assessment,
+    addition,
+    unchecked,
+  }
 }
 
 fn how_to_get_limits(book: Book) -> Text {

@@ -100,3 +100,27 @@ test "a range counts at its top toward the named substance, or the book is refus
     }
   }
 }
+
+// The blend is 10% of 100 g, and may be up to `most` percent.
+fn diluted_in(carrier: Str, most: Str, oil: Str = "oil") -> Plan {
+  book = book_of(shelf + "scale 1 g;limit {most}% a;blend a;1 g m;1 g oil;blend b;1 g a;9 g oil")
+  Plan(book, Name("a"), 100, Name(oil), Dilution { strength: 10, carrier: Name(carrier) })
+}
+
+test "the blend's lines count toward its limit, and so does any of it that's in the carrier" {
+  (carrier, level) = each(("oil", 10), ("b", 19), ("a", 100))
+  expect diluted_in(carrier, "{level}").assessment.passes()
+  expect not diluted_in(carrier, "{level - 1}.999999999").assessment.passes()
+}
+
+test "an added oil counts toward the blend's limit only for the blend that's in it" {
+  expect diluted_in("oil", "25", "m").addition?.room == :unlimited
+  expect diluted_in("oil", "25", "a").addition?.room is some(:up_to(most))
+    and most.steps.to_int() == 20
+}
+
+test "a carrier with no data never passes, even if it rounds to nothing" {
+  book = book_of(shelf + "scale 1 g;limit 100% x;blend a;1 g oil")
+  planned = Plan(book, Name("a"), 1, none, Dilution { strength: 99, carrier: Name("attar") })
+  expect planned.assessment.sheet.weights == [1, 0] and not planned.assessment.passes()
+}

@@ -67,6 +67,11 @@ fn indented_table(rows: [List<Text>], alignments: [unicode.Align]) -> Text {
 
 fn title(plan: Plan) -> Text {
   var words = plan.blend.text
+  if plan.dilution is some(dilution) {
+    strength = dilution.strength.text()
+    words.add(" at {strength.without_trailing_zeros()}% in {dilution.carrier.text}")
+  }
+
   if plan.product is some(product) { words.add(", for {product.text}") }
   words
 }

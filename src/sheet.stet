@@ -1,10 +1,10 @@
 // Rounds a formula to the weights that the scale can show.
-import big { Integer }
+import ./dilution { Strength, exact_proportions, proportions }
 import ./formula { Mass }
 import ./quantities { Amount, Millionths }
 import ./rounding
 
-// There's a weight in grams for each line of the formula.
+// There's a weight in grams for each line of the formula, and then for any carrier.
 pub type Sheet {
   pub readonly batch: Amount,
   pub readonly resolution: Amount,
@@ -24,18 +24,25 @@ pub spec fn Sheet.follows(self, masses: [Int]) -> Bool {
 
 // Rounds every weight down, and gives the steps that are left over to the lines that lost the most.
 // Returns none if the scale can't show the batch's weight.
-pub fn Sheet.weigh(masses: [Mass], batch: Amount, resolution: Amount) -> Sheet? {
+pub fn Sheet.weigh(
+  masses: [Mass],
+  batch: Amount,
+  resolution: Amount,
+  strength: Strength? = none,
+) -> Sheet? {
   require masses.size > 0
   claim (result is not none) == (batch.units % resolution.units == 0)
   claim if result is some(sheet) {
-    sheet.batch == batch and sheet.resolution == resolution and sheet.weights.size == masses.size
+    sheet.batch == batch
+      and sheet.resolution == resolution
+      and sheet.weights.size == masses.size + (if strength is none { 0 } else { 1 })
   }
 
-  // **The formula is followed.**
-  claim if result is some(sheet) { sheet.follows(masses) }
+  // **The formula is followed,** and so is the strength.
+  claim if result is some(sheet) { sheet.follows(exact_proportions(masses, strength)) }
 
   if batch.units % resolution.units != 0 { return none }
-  steps = rounding.split(batch.units / resolution.units, masses.map(mass => Integer.from_int(mass)))
+  steps = rounding.split(batch.units / resolution.units, proportions(masses, strength))
   Sheet { batch, resolution, weights: steps.map(count => Millionths(resolution) * count) }
 }
 
@@ -49,6 +56,17 @@ test "the largest numbers are weighed" {
   most = Int.max_value()
   expect Sheet.weigh([most, most], 9_000_000_000_000, 0.000001)?.weights
     == [4_500_000_000_000, 4_500_000_000_000]
+  expect Sheet.weigh([most, most], 9_000_000_000_000, 0.000001, 99.999999)?.weights
+    == [4_499_999_955_000, 4_499_999_955_000, 90_000]
+}
+
+test "the blend's lines and the carrier's are rounded together, once" {
+  // These are 1.4, 1.4 and 7.2. To round the blend first would give the same.
+  expect Sheet.weigh([1, 1], 10, 1, 28)?.weights == [2, 1, 7]
+
+  // These are 1.3, 1.3 and 7.4. To round the blend first would make it 3.
+  expect Sheet.weigh([1, 1], 10, 1, 26)?.weights == [1, 1, 8]
+  expect Sheet.weigh([1], 1, 1, 50)?.weights == [1, 0]
 }
 
 expect Sheet.weigh([1], 1.01, 0.02) is none

@@ -53,7 +53,7 @@ pub spec fn Unchecked.covers(self, book: Book, material: Text) -> Bool {
   has_unlimited(book, material, @substances) and has_untraced(book, material, @bottles)
 }
 
-// `reached` has the keys of the materials and blends that are in the blend or the chosen oil.
+// `reached` has the keys of the materials and blends that are on the sheet or in the chosen oil.
 pub fn Unchecked.new(book: Book, blend: Name, reached: [Text], is_finished: Bool) -> Unchecked {
   claim every material in reached { result.covers(book, material) }
   claim result.own_limit == if is_finished { none } else { book.limits.get(blend.key)?.most }
