@@ -105,6 +105,15 @@ pub fn Level.is_found(self) -> Bool { @load.compare(Integer.from_int(0)) > 0 }
 
 pub fn Level.is_over(self, sheet: Sheet) -> Bool { @slack(sheet).negative }
 
+// Whether another sheet of the same lines keeps this limit.
+pub fn Level.is_kept_by(self, other: Sheet) -> Bool {
+  require @shares.parts.size == other.weights.size
+  claim result == keeps(other, @shares, @limit)
+
+  allowed = @full_load(other).mul_int(@limit.most.units)
+  load_of(other, @shares).mul_int(hundred_percent).compare(allowed) <= 0
+}
+
 pub fn Assessment.passes(self) -> Bool {
   claim result
     == (@without_data.is_empty()

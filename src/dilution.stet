@@ -8,7 +8,7 @@ import ./quantities { Millionths }
 pub type Strength = Millionths where 0 < it < 100, "has to be above 0 and below 100"
 
 // 100%, in a Strength's units.
-pub const full_strength = 100_000_000
+const full_strength = 100_000_000
 
 pub data Dilution { strength: Strength, carrier: Name }
 

@@ -10,18 +10,21 @@ import ./own_limit
 import ./quantities { Amount }
 import ./room { Room }
 import ./sheet { Sheet }
+import ./strongest { Tenths, is_strongest }
 import ./trace { Trace }
 import ./unchecked { Unchecked }
 
 pub data Addition { oil: Name, room: Room }
 
-// `lines` has a name for each weight on the assessment's sheet.
+// `lines` has a name for each weight on the assessment's sheet. The strongest is only looked for if
+// there's a dilution.
 pub data Plan {
   blend: Name,
   dilution: Dilution?,
   product: Name?,
   lines: List<Name>,
   assessment: Assessment,
+  strongest: Tenths?,
   addition: Addition?,
   unchecked: Unchecked,
 }
@@ -86,6 +89,13 @@ pub fn Plan.new(
         and every level in result.assessment.levels {
           keeps(result.assessment.sheet, level.shares, level.limit)
         })
+  }
+
+  // **The strongest is that of this formula,** in this carrier and batch.
+  claim if succeeds and asked is not none {
+    book.entries.get(name.key) is some(entry)
+      and formula.portions(book, entry) returns found
+      and is_strongest(result.strongest, result.assessment, found.map(portion => portion.mass))
   }
 
   // **The room is for the oil that was chosen,** on top of this sheet.
@@ -174,6 +184,7 @@ pub fn Plan.new(
     product: book.chosen_product,
     lines,
     assessment,
+    strongest: if asked is none { none } else { strongest.find(assessment, masses) },
     addition,
     unchecked,
   }

@@ -15,6 +15,7 @@ pub fn text(plan: Plan) -> Text {
     levels(plan.assessment),
     unchecked_notes(plan),
     first_limit(plan),
+    strongest_line(plan),
     room_left(plan),
     verdict(plan.assessment),
   ]
@@ -188,6 +189,12 @@ fn first_limit(plan: Plan) -> Text {
   }
 
   "Binds first: {level.limit.name.text}, which comes from\n" + indented_table(rows, [:left, :right])
+}
+
+fn strongest_line(plan: Plan) -> Text {
+  if plan.dilution is none { return "" }
+  answer = plan.strongest.map(tenths => "{tenths / 10}.{tenths % 10}%") else "none"
+  "Strongest for this batch: {answer}.\n"
 }
 
 fn room_left(plan: Plan) -> Text {

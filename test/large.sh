@@ -31,3 +31,25 @@ awk 'BEGIN {
 }' > deep
 "$PROGRAM" deep --make b50000 --batch 10 > out
 grep -Eq '^  x +5.0000% +5% +100.0%$' out
+
+# The strongest of 100 bases under 200 limits, at its slowest. Unrounded, every strength is exactly at
+# the last two limits, which no rounding can be, so all 999 sheets are checked to the end.
+awk 'BEGIN {
+  print "scale 0.001 g"
+  for (s = 0; s < 198; s++) print "limit 50% s" s
+  print "limit 1.0000001% x\nlimit 98.9999999% y"
+  print "material oil\ncontains 1.0000001% x\ncontains 98.9999999% y"
+  for (b = 0; b < 100; b++) {
+    for (k = 0; k < 2; k++) {
+      print "material m" b "-" k "\ncontains <100% " (b == 0 ? "x" : "y")
+      for (s = 0; s < 198; s++) print "contains <0." 1 + (b * 31 + k * 17 + s) % 997 "% s" s
+    }
+    print "blend b" b "\n1 g m" b "-0\n" 1 + b "." 100003 + b * 7919 " g m" b "-1"
+  }
+  print "blend all\n10.000001 g b0\n9.999999 g b1"
+  for (b = 2; b < 100; b++) print "10 g b" b
+}' > tight
+code=0
+timeout 60 "$PROGRAM" tight --make all --batch 1000.003 --strength 10 --in oil > out || code=$?
+[ "$code" = 1 ]
+grep -q '^Strongest for this batch: none' out

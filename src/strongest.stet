@@ -1,0 +1,99 @@
+// Finds the strongest that a batch can be made. Rounding, and the carrier's own substances, can
+// fail a strength that's weaker than one that passes, so each is tried from the top.
+import big { Integer }
+import ./assessment { Assessment, Level, hundred_percent, keeps }
+import ./dilution { Strength, total_mass }
+import ./formula { Mass }
+import ./quantities { Millionths }
+import ./sheet { Sheet }
+
+// A strength, in tenths of a percent.
+pub type Tenths = Int where 1 <= it <= 999
+
+const one_tenth: Millionths = 0.1
+
+pub fn strength_of(tenths: Tenths) -> Strength {
+  claim result.units == tenths * 100_000
+
+  one_tenth * tenths
+}
+
+// What one of the blend's lines adds toward a limit, times the shares' `whole`.
+spec fn mass_load(masses: [Int], level: Level, line: Int) -> Int {
+  mass = masses.get(line) else return 0
+  part = level.shares.parts.get(line) else return 0
+  mass * part.value()
+}
+
+// The blend's level times the strength, plus the carrier's times the rest, is at most the limit.
+// Both sides are multiplied by all the denominators.
+spec fn keeps_unrounded(level: Level, masses: [Int], tenths: Int) -> Bool {
+  carrier = level.shares.parts.get(masses.size) else return false
+  from_blend = tenths * range_list(0, masses.size).sum(line => mass_load(masses, level, line))
+  from_carrier = (1_000 - tenths) * masses.sum() * carrier.value()
+  (from_blend + from_carrier) * 100 * 1_000_000_000
+    <= level.limit.most.units * 1_000 * masses.sum() * level.shares.whole.value()
+}
+
+// At this strength the same batch passes, and its unrounded weights keep every limit too.
+spec fn will_do(assessment: Assessment, masses: [Mass], tenths: Tenths) -> Bool {
+  assessment.without_data.is_empty()
+    and (every level in assessment.levels { keeps_unrounded(level, masses, tenths) })
+    and Sheet.weigh(
+      masses,
+      assessment.sheet.batch,
+      assessment.sheet.resolution,
+      strength_of(tenths),
+    ) is some(sheet)
+    and every level in assessment.levels { keeps(sheet, level.shares, level.limit) }
+}
+
+// Whether `found` will do and no higher tenth will, or it's none and no tenth will.
+pub spec fn is_strongest(found: Tenths?, assessment: Assessment, masses: [Mass]) -> Bool {
+  (if found is some(tenths) { will_do(assessment, masses, tenths) })
+    and every higher in (found else 0) + 1..1_000 { not will_do(assessment, masses, higher) }
+}
+
+// The assessment is of these masses in a carrier, at any strength.
+pub fn find(assessment: Assessment, masses: [Mass]) -> Tenths? {
+  require masses.size > 0, assessment.sheet.weights.size == masses.size + 1
+
+  // **The strongest passes, and nothing stronger will do.**
+  claim is_strongest(result, assessment, masses)
+
+  if not assessment.without_data.is_empty() { return none }
+  asked = assessment.sheet
+  slacks = assessment.levels.map(level => Slack(level, masses))
+  for tenths in reverse 1..1_000 {
+    if not slacks.all(slack => slack.allows(tenths)) { continue }
+    sheet = Sheet.weigh(masses, asked.batch, asked.resolution, strength_of(tenths))
+      else panic("the scale has shown this batch")
+    if assessment.levels.all(level => level.is_kept_by(sheet)) { return tenths }
+  }
+
+  none
+}
+
+// How far the neat blend, unrounded, and the carrier are each below one limit, in the same units.
+// One that's over it has a negative slack.
+data Slack { blend: Integer, carrier: Integer }
+
+fn Slack.new(level: Level, masses: [Mass]) -> Slack {
+  parts = level.shares.parts
+  var blend_load = Integer.from_int(0)
+  for line, mass in masses {
+    blend_load = blend_load.add(parts[line].to_integer().mul_int(mass))
+  }
+
+  total = total_mass(masses)
+  carrier_load = parts[masses.size].to_integer().mul(total)
+  allowed = level.shares.whole.to_integer().mul(total).mul_int(level.limit.most.units)
+  Slack {
+    blend: allowed.sub(blend_load.mul_int(hundred_percent)),
+    carrier: allowed.sub(carrier_load.mul_int(hundred_percent)),
+  }
+}
+
+fn Slack.allows(self, tenths: Tenths) -> Bool {
+  not @blend.mul_int(tenths).add(@carrier.mul_int(1_000 - tenths)).negative
+}
