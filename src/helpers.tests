@@ -1,4 +1,5 @@
 import ./book { Book }
+import ./dilution { Dilution }
 import ./model { Shop, made, names }
 import ./names as naming { Name }
 import ./plan { Plan }
@@ -16,5 +17,11 @@ pub fn plan_of(shop: Shop, oil: Int) -> Plan {
   var read = Book.new()
   for number, text in shop.files() { read.add_file("file{number}", text) }
   batch = read_amount(shop.batch_in_grams()) else panic("it's positive")
-  Plan(read, Name(names[made]), batch, Name(names[oil]))
+  product: Name? = if shop.is_for_balm { Name("balm") } else { none }
+  diluted = shop.dilution.map(each => Dilution {
+    strength: read_amount(model.written(each.strength, 6)) else panic("it's positive"),
+    carrier: Name(names[each.carrier]),
+  })
+
+  Plan(read.for_product(product), Name(names[made]), batch, Name(names[oil]), diluted)
 }

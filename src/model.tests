@@ -118,15 +118,50 @@ pub data Limit { thing: Int, most: Int }
 
 pub fn Limit.allowed(self) -> Ratio { ratio(@most, everything) }
 
-// Things, and their weights in any one unit.
-pub type Mixture = List<(Int, Ratio)>
+// The weights are in any one unit. A part is blend if it's one of the blend's own lines, on the
+// sheet of a finished product.
+pub data Part { thing: Int, weight: Ratio, is_blend: Bool = false }
+pub type Mixture = List<Part>
 
-// The limits are in the order that they're read.
-pub data Shop { draft: Draft, limits: List<Limit> }
+// The lines that a limit is on. If it's on both, the other has a higher figure.
+type Source = limit | allows | lower_on_limit | lower_on_allows
 
-pub fn Shop.new(take draft: Draft, fit: Fit) -> Shop {
+// What's generated for a book with two products, Soap and Balm. Only Balm is ever chosen.
+pub data Order {
+  is_for_balm: Bool,
+  is_diluted: Bool,
+  strength: Figure,
+  carrier: Pick,
+  sources: [Source; 9],
+  excess: Figure,
+}
+
+// `strength` is in millionths of a percent.
+pub data Dilution { strength: Int, carrier: Int }
+
+// `limits` are those that apply. Each list is in the order that it's read.
+pub data Shop {
+  draft: Draft,
+  limits: List<Limit>,
+  limit_lines: List<Limit> = [],
+  balm_lines: List<Limit> = [],
+  has_products: Bool = false,
+  is_for_balm: Bool = false,
+  dilution: Dilution? = none,
+}
+
+pub fn Shop.new(take draft: Draft, fit: Fit, order: Order? = none) -> Shop {
   if fit is not :as_drawn | :roomy { draft.without_data.clear() }
   var shop = Shop { draft, limits: [] }
+  if order is some(asked) {
+    shop.has_products = true
+    shop.is_for_balm = asked.is_for_balm
+    if asked.is_diluted {
+      strength = min(asked.strength.amount(), 99_999_999)
+      shop.dilution = Dilution { strength, carrier: asked.carrier % described_count }
+    }
+  }
+
   for rule in draft.rules {
     // The substances come first, since small picks are the commonest.
     thing = (rule.pick + substances[0]) % names.size
@@ -145,15 +180,53 @@ pub fn Shop.new(take draft: Draft, fit: Fit) -> Shop {
   }
 
   shop.limits.sort_by(limit => draft.files[limit.thing].0)
+  shop.limit_lines = shop.limits
+  if order is some(asked) and asked.is_for_balm { shop.share_limits_with_balm(asked) }
   shop
 }
+
+fn Shop.share_limits_with_balm(edit self, order: Order) {
+  var general = List<Limit>(), allowed = List<Limit>()
+  for limit in @limits {
+    source = order.sources[limit.thing]
+    higher = Limit { ..limit, most: min(limit.most + order.excess.billionths(), everything) }
+    if source != :allows {
+      general.push(if source == :lower_on_allows { higher } else { limit })
+    }
+
+    if source != :limit {
+      allowed.insert(0, if source == :lower_on_limit { higher } else { limit })
+    }
+  }
+
+  // Where both have a name, the lower figure applies, in the limit line's position. The product's
+  // other lines follow in order.
+  @limits = general.map(line => {
+    allowed.first_where(each => each.thing == line.thing and each.most < line.most) else line
+  }) + allowed.filter(each => not general.any(line => line.thing == each.thing))
+
+  @limit_lines = general
+  @balm_lines = allowed
+}
+
+pub fn Shop.is_finished(self) -> Bool { @is_for_balm or @dilution is not none }
 
 pub fn Shop.batch_in_grams(self) -> Text { written(@draft.batch * @draft.scale.micrograms, 6) }
 
 // Returns the texts of the book's three files.
 pub fn Shop.files(self) -> List<Text> {
   var files: List<Text> = ["", "scale {written(@draft.scale.micrograms, 6)} g\n", ""]
-  for limit in @limits {
+  if @has_products {
+    files[0].add("product Soap\n" + names.map(name => "allows 0% {name}\n").join(""))
+    files[1].add("product Balm\n")
+    for limit in @balm_lines {
+      is_on_both = @limit_lines.any(line => line.thing == limit.thing)
+      name = if is_on_both { names[limit.thing].upper_ascii() } else { names[limit.thing] }
+      files[1].add("allows {written(limit.most, 9)}% {name}\n")
+    }
+  }
+
+  for limit in @limit_lines {
     line = "limit {written(limit.most, 9)}% {names[limit.thing]}\n"
     files[@draft.files[limit.thing].0].add(line)
   }
@@ -235,13 +308,21 @@ fn Shop.lines(self, blend: Int) -> List<(Int, Int)> {
   })
 }
 
+// Returns each of the sheet's things, and its unrounded weight in any one unit.
+fn Shop.proportions(self) -> List<(Int, i128)> {
+  lines = @lines(made).map(line => (line.0, i128(line.1)))
+  dilution = @dilution else return lines
+  rest = lines.sum(line => line.1) * i128(100_000_000 - dilution.strength)
+  lines.map(line => (line.0, line.1 * i128(dilution.strength))) + [(dilution.carrier, rest)]
+}
+
 // Returns each line's thing, and its weight in steps of the scale. Every weight is rounded down,
 // and the steps that are left over go to the lines that lost the most, or the earlier of a tie.
 pub fn Shop.weights(self) -> List<(Int, Int)> {
-  lines = @lines(made)
+  lines = @proportions()
   total = lines.sum(line => line.1)
-  var weights = lines.map(line => (line.0, @draft.batch * line.1 / total))
-  var lost = lines.map(line => @draft.batch * line.1 % total)
+  var weights = lines.map(line => (line.0, Int(i128(@draft.batch) * line.1 / total)))
+  var lost = lines.map(line => i128(@draft.batch) * line.1 % total)
   while weights.sum(weight => weight.1) < @draft.batch {
     first = lost.find_where(loss => lost.all(other => other <= loss)) else panic("one is largest")
     weights[first].1 += 1
@@ -251,9 +332,37 @@ pub fn Shop.weights(self) -> List<(Int, Int)> {
   weights
 }
 
-fn mixture_of(lines: [(Int, Int)]) -> Mixture { lines.map(line => (line.0, ratio(line.1))) }
+fn mixture_of(lines: [(Int, Int)]) -> Mixture {
+  lines.map(line => Part { thing: line.0, weight: ratio(line.1) })
+}
 
-pub fn Shop.sheet(self) -> Mixture { mixture_of(@weights()) }
+fn Shop.with_blend_marked(self, take parts: Mixture) -> Mixture {
+  for line in 0..@formula(made).size { parts[line].is_blend = @is_finished() }
+
+  parts
+}
+
+pub fn Shop.sheet(self) -> Mixture { @with_blend_marked(mixture_of(@weights())) }
+
+fn Shop.unrounded_sheet(self) -> Mixture {
+  @with_blend_marked(@proportions().map(line => {
+    Part { thing: line.0, weight: Ratio { ..ratio(1), top: Integer.from_i128(line.1) } }
+  }))
+}
+
+// Returns the same shop and order, at a strength in tenths of a percent.
+pub fn Shop.at_tenths(self, tenths: Int) -> Shop {
+  Shop { ..self, dilution: @dilution.map(each => Dilution { ..each, strength: tenths * 100_000 }) }
+}
+
+pub fn Shop.strongest(self) -> Int? {
+  for tenths in reverse 1..=999 {
+    other = @at_tenths(tenths)
+    if other.passes(other.unrounded_sheet()) and other.passes(other.sheet()) { return tenths }
+  }
+
+  none
+}
 
 // Returns a material or a blend, and all that are in it, once for each route.
 pub fn Shop.reached(self, thing: Int) -> List<Int> {
@@ -273,7 +382,7 @@ pub fn Shop.without_data(self, thing: Int) -> Set<Text> {
 }
 
 // Returns the fraction of a material or a blend that counts toward a limit on `limited`.
-pub fn Shop.share(self, thing: Int, limited: Int) -> Ratio {
+fn Shop.share(self, thing: Int, limited: Int) -> Ratio {
   if thing == limited and not @means_substance(thing) { return ratio(1) }
   if blends.has(thing) { return @level(mixture_of(@lines(thing)), limited) }
 
@@ -290,12 +399,18 @@ pub fn Shop.share(self, thing: Int, limited: Int) -> Ratio {
   share
 }
 
-// The same, for a mixture.
+// Returns the weight of a part that counts toward a limit on `limited`.
+pub fn Shop.counted(self, part: Part, limited: Int) -> Ratio {
+  if part.is_blend and limited == made { return part.weight }
+  part.weight.times(@share(part.thing, limited))
+}
+
+// Returns the fraction of a mixture that counts toward a limit on `limited`.
 pub fn Shop.level(self, mixture: Mixture, limited: Int) -> Ratio {
   var counted = ratio(0), total = ratio(0)
-  for (thing, weight) in mixture {
-    counted = counted.plus(weight.times(@share(thing, limited)))
-    total = total.plus(weight)
+  for part in mixture {
+    counted = counted.plus(@counted(part, limited))
+    total = total.plus(part.weight)
   }
 
   counted.over(total)
@@ -306,6 +421,6 @@ pub fn Shop.breaks(self, mixture: Mixture, limit: Limit) -> Bool {
 }
 
 pub fn Shop.passes(self, mixture: Mixture) -> Bool {
-  mixture.all(line => @without_data(line.0).is_empty())
+  mixture.all(part => @without_data(part.thing).is_empty())
     and not @limits.any(limit => @breaks(mixture, limit))
 }

@@ -1,6 +1,9 @@
 // Compares what's printed with the model.
+import decimal
 import ./helpers { plan_of }
-import ./model { Draft, Fit, Limit, Pick, Ratio, Shop, described_count, made, names, ratio }
+import ./model {
+  Draft, Fit, Limit, Order, Part, Pick, Ratio, Shop, described_count, made, names, ratio,
+}
 
 // Returns the lines of the section that starts in this way, with single spaces between words.
 fn section(report: Str, start: Str) -> List<Text> {
@@ -87,10 +90,8 @@ fn expect_first_limit(report: Str, shop: Shop, found: [Found]) {
 
   limited = first.limit.thing
   expect rows[0] == "Binds first: {names[limited]}, which comes from"
-  sources = shop.weights()
-    .map(((thing, weight)) => {
-      (thing, ratio(weight, shop.draft.batch).times(shop.share(thing, limited)))
-    })
+  sources = shop.sheet()
+    .map(part => (part.thing, shop.counted(part, limited).over(ratio(shop.draft.batch))))
     .filter(source => source.1.exceeds(ratio(0)))
   expect rows.size == 1 + sources.size
   for i, (thing, added) in sources {
@@ -110,7 +111,8 @@ fn names_after(report: Str, start: Str) -> Set<Text> {
 
 fn expect_unchecked(report: Str, shop: Shop, oil: Int) {
   limited = shop.limits.map(limit => limit.thing)
-  unlimited = (shop.reached(made) + shop.reached(oil))
+  reached = shop.sheet().flat_map(part => shop.reached(part.thing)) + shop.reached(oil)
+  unlimited = reached
     .flat_map(thing => shop.declared(thing).map(each => each.thing))
     .filter(thing => not limited.has(thing))
 
@@ -129,7 +131,7 @@ fn expect_unchecked(report: Str, shop: Shop, oil: Int) {
   expect names_after(report, "Limited, but nowhere else in the book: ")
     == Set.of(unknown.map(thing => names[thing]))
 
-  bottles = (shop.reached(made) + shop.reached(oil))
+  bottles = reached
     .flat_map(thing => shop.declared(thing).map(each => each.thing).filter(named => named != thing))
     .filter(named => {
       shop.means_substance(named) and shop.declared(named).any(each => each.thing != named)
@@ -138,12 +140,16 @@ fn expect_unchecked(report: Str, shop: Shop, oil: Int) {
   expect names_after(report, "Declared, but not traced through your bottle: ")
     == Set.of(bottles.map(thing => names[thing]))
 
-  own_limits = shop.limits.filter(limit => limit.thing == made).map(limit => {
-    "{names[made]} is limited to {model.written(limit.most, 9)}% of a blend that uses it."
-  })
+  own_limits = shop.limits
+    .filter(limit => limit.thing == made and not shop.is_finished())
+    .map(limit => {
+      "{names[made]} is limited to {model.written(limit.most, 9)}% of a blend that uses it."
+    })
 
   expect report.lines().filter(line => line.contains(" is limited to ")).map(line => copy line)
     == own_limits
+  expect report.contains("\nNot checked for: Soap; Balm.\n\n")
+    == (shop.has_products and not shop.is_for_balm)
 }
 
 fn expect_room(report: Str, shop: Shop, oil: Int) {
@@ -155,15 +161,15 @@ fn expect_room(report: Str, shop: Shop, oil: Int) {
   } else if not shop.without_data(oil).is_empty() {
     expect names_after(answer, "none, since there's no composition data for ")
       == shop.without_data(oil)
-  } else if shop.passes([(oil, ratio(1))]) {
+  } else if shop.passes([Part { thing: oil, weight: ratio(1) }]) {
     expect answer.starts_with("any amount")
   } else {
     room = steps(answer.cut(' ').0, shop)
     expect room.top.div_rem_floor(room.bottom)?.remainder.is_zero() == true
     stopper = shop.limits.first_where(limit => answer.ends_with(" {names[limit.thing]}."))
       else panic("no limit is named")
-    expect shop.passes(sheet + [(oil, room)])
-    expect shop.breaks(sheet + [(oil, room.plus(ratio(1)))], stopper)
+    expect shop.passes(sheet + [Part { thing: oil, weight: room }])
+    expect shop.breaks(sheet + [Part { thing: oil, weight: room.plus(ratio(1)) }], stopper)
   }
 }
 
@@ -171,17 +177,26 @@ fn expect_verdict(report: Str, shop: Shop) {
   sheet = shop.sheet()
   expect report.contains("PASS") == shop.passes(sheet)
   expect report.contains("FAIL") == not shop.passes(sheet)
-  expect names_after(report, "FAIL: no composition data for ") == shop.without_data(made)
+  expect names_after(report, "FAIL: no composition data for ")
+    == Set.of(sheet.flat_map(part => shop.without_data(part.thing).keys()))
   broken = shop.limits.filter(limit => shop.breaks(sheet, limit))
   expect names_after(report, "FAIL: over the limit for ")
     == Set.of(broken.map(limit => names[limit.thing]))
 }
 
-test "the report agrees with the model" (draft: Draft, pick: Pick) {
-  set_time_limit(120s)
+fn expect_strongest(report: Str, shop: Shop, oil: Int) {
+  lines = section(report, "Strongest")
+  if shop.dilution is none {
+    expect lines.is_empty()
+  } else if shop.strongest() is some(tenths) {
+    expect lines == ["Strongest for this batch: {decimal.text(tenths, 1)}%."]
+    expect text(plan_of(shop.at_tenths(tenths), oil)).ends_with("\nPASS: every limit is kept.\n")
+  } else {
+    expect lines == ["Strongest for this batch: none."]
+  }
+}
 
-  shop = Shop(draft, each(Fit.all))
-  oil = pick % described_count
+fn expect_report(shop: Shop, oil: Int) {
   report = text(plan_of(shop, oil))
   found = found_in(shop)
   expect_sheet(report, shop)
@@ -189,5 +204,22 @@ test "the report agrees with the model" (draft: Draft, pick: Pick) {
   expect_first_limit(report, shop, found)
   expect_unchecked(report, shop, oil)
   expect_room(report, shop, oil)
+  expect_strongest(report, shop, oil)
   expect_verdict(report, shop)
+}
+
+test "the report agrees with the model" (draft: Draft, pick: Pick) {
+  set_time_limit(120s)
+
+  expect_report(Shop(draft, each(Fit.all)), pick % described_count)
+}
+
+test "the report agrees with the model for products and strengths" (
+  draft: Draft,
+  order: Order,
+  pick: Pick,
+) {
+  set_time_limit(120s)
+
+  expect_report(Shop(draft, each(Fit.all), order), pick % described_count)
 }
