@@ -23,22 +23,26 @@ pub spec fn is_counted(
   }
 }
 
-// `shares` has those that were traced, for each limit.
+// `traced` has the shares for each limit.
 pub fn count_lines(
-  take shares: List<Shares>,
+  traced: [Shares],
   limits: [Limit],
   blend: Name,
   own_lines: Size,
 ) -> List<Shares> {
-  require shares.size == limits.size
-  claim is_counted(result, old shares, limits, blend, own_lines)
+  require traced.size == limits.size
+  claim is_counted(result, traced, limits, blend, own_lines)
 
-  for i, limit in limits {
-    if limit.name.key != blend.key { continue }
+  List.filled_by(limits.size, i => {
+    if limits[i].name.key == blend.key { in_full(traced[i], own_lines) } else { traced[i] }
+  })
+}
 
-    // Nothing is overwritten, since a line that had the blend in it would be a circle.
-    for line in 0..own_lines { shares[i].parts[line] = shares[i].whole }
-  }
+// No share is lost, since one of these lines that had the blend in it would be a circle.
+fn in_full(shares: Shares, own_lines: Size) -> Shares {
+  parts = List.filled_by(shares.parts.size, line => {
+    if line < own_lines { shares.whole } else { shares.parts[line] }
+  })
 
-  shares
+  Shares { parts, whole: shares.whole }
 }

@@ -91,11 +91,19 @@ pub fn Plan.new(
         })
   }
 
-  // **The strongest is that of this formula,** in this carrier and batch.
-  claim if succeeds and asked is not none {
+  // **The strongest is that of this formula,** in this carrier and batch. It goes by the same
+  // rounding as the sheet does.
+  claim if succeeds and asked is some(wanted) {
+    weighed = result.assessment.sheet
     book.entries.get(name.key) is some(entry)
       and formula.portions(book, entry) returns found
       and is_strongest(result.strongest, result.assessment, found.map(portion => portion.mass))
+      and Sheet.weigh(
+        found.map(portion => portion.mass),
+        batch,
+        weighed.resolution,
+        wanted.strength,
+      ) == weighed
   }
 
   // **The room is for the oil that was chosen,** on top of this sheet.

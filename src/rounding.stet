@@ -16,16 +16,48 @@ pub fn split(steps: Int, proportions: [Integer]) -> List<Int> {
   for each in proportions { whole = whole.add(each) }
 
   var counts = List<Int>(), losses = List<Integer>()
-  for each in proportions {
+  prove whole.value() == total and total > 0
+  for at, each in proportions {
+    invariant counts.size == at and losses.size == at
+    invariant every i in 0..at {
+      counts[i] >= 0
+        and 0 <= losses[i].value() < total
+        and counts[i] * total + losses[i].value() == steps * proportions[i].value()
+    }
+
     share = each.mul_int(steps).div_rem_floor(whole) else panic("every proportion is positive")
     counts.push(share.quotient.to_int() else panic("a share is at most all the steps"))
     losses.push(share.remainder)
   }
 
+  with_left_over(counts, losses, steps - counts.sum())
+}
+
+fn with_left_over(rounded_down: [Int], losses: [Integer], left_over: Int) -> List<Int> {
+  require rounded_down.size == losses.size
+  claim result.size == rounded_down.size and result.sum() == rounded_down.sum() + left_over
+  claim every i in 0..result.size {
+    result[i] == rounded_down[i] or (result[i] == rounded_down[i] + 1 and losses[i].value() != 0)
+  }
+
   var losers = List.filled_by(losses.size, line => line).filter(line => not losses[line].is_zero())
   losers.sort_with((a, b) => losses[a].compare(losses[b]) > 0)
-  left_over = steps - counts.sum()
-  for line in losers[..left_over] { counts[line] += 1 }
+  prove every a in 0..losers.size {
+    every b in 0..a { losers[a] != losers[b] }
+  }
+
+  var counts = copy rounded_down
+  for at, line in losers[..left_over] {
+    invariant every later in at..losers.size {
+      counts[losers[later]] == rounded_down[losers[later]]
+    }
+
+    invariant every i in 0..counts.size {
+      counts[i] == rounded_down[i] or (counts[i] == rounded_down[i] + 1 and losses[i].value() != 0)
+    }
+
+    counts[line] += 1
+  }
 
   counts
 }

@@ -25,11 +25,15 @@ spec fn mass_load(masses: [Int], level: Level, line: Int) -> Int {
   mass * part.value()
 }
 
+spec fn exact_blend_load(level: Level, masses: [Int]) -> Int {
+  range_list(0, masses.size).sum(line => mass_load(masses, level, line))
+}
+
 // The blend's level times the strength, plus the carrier's times the rest, is at most the limit.
 // Both sides are multiplied by all the denominators.
 spec fn keeps_unrounded(level: Level, masses: [Int], tenths: Int) -> Bool {
   carrier = level.shares.parts.get(masses.size) else return false
-  from_blend = tenths * range_list(0, masses.size).sum(line => mass_load(masses, level, line))
+  from_blend = tenths * exact_blend_load(level, masses)
   from_carrier = (1_000 - tenths) * masses.sum() * carrier.value()
   (from_blend + from_carrier) * 100 * 1_000_000_000
     <= level.limit.most.units * 1_000 * masses.sum() * level.shares.whole.value()
@@ -65,6 +69,8 @@ pub fn find(assessment: Assessment, masses: [Mass]) -> Tenths? {
   asked = assessment.sheet
   slacks = assessment.levels.map(level => Slack(level, masses))
   for tenths in reverse 1..1_000 {
+    invariant every higher in tenths..1_000 { not will_do(assessment, masses, higher) }
+
     if not slacks.all(slack => slack.allows(tenths)) { continue }
     sheet = Sheet.weigh(masses, asked.batch, asked.resolution, strength_of(tenths))
       else panic("the scale has shown this batch")
@@ -78,15 +84,18 @@ pub fn find(assessment: Assessment, masses: [Mass]) -> Tenths? {
 // One that's over it has a negative slack.
 data Slack { blend: Integer, carrier: Integer }
 
+spec fn Slack.is_enough(self, tenths: Int) -> Bool {
+  tenths * @blend.value() + (1_000 - tenths) * @carrier.value() >= 0
+}
+
 fn Slack.new(level: Level, masses: [Mass]) -> Slack {
-  parts = level.shares.parts
-  var blend_load = Integer.from_int(0)
-  for line, mass in masses {
-    blend_load = blend_load.add(parts[line].to_integer().mul_int(mass))
+  claim every tenths in 1..1_000 {
+    result.is_enough(tenths) == keeps_unrounded(level, masses, tenths)
   }
 
+  blend_load = load_of_blend(level, masses)
   total = total_mass(masses)
-  carrier_load = parts[masses.size].to_integer().mul(total)
+  carrier_load = level.shares.parts[masses.size].to_integer().mul(total)
   allowed = level.shares.whole.to_integer().mul(total).mul_int(level.limit.most.units)
   Slack {
     blend: allowed.sub(blend_load.mul_int(hundred_percent)),
@@ -94,6 +103,22 @@ fn Slack.new(level: Level, masses: [Mass]) -> Slack {
   }
 }
 
+fn load_of_blend(level: Level, masses: [Mass]) -> Integer {
+  require masses.size < level.shares.parts.size
+  claim result.value() == exact_blend_load(level, masses)
+
+  var load = Integer.from_int(0)
+  for line in 0..masses.size {
+    invariant load.value() == range_list(0, line).sum(each => mass_load(masses, level, each))
+
+    load = load.add(level.shares.parts[line].to_integer().mul_int(masses[line]))
+  }
+
+  load
+}
+
 fn Slack.allows(self, tenths: Tenths) -> Bool {
-  not @blend.mul_int(tenths).add(@carrier.mul_int(1_000 - tenths)).negative
+  claim result == @is_enough(tenths)
+
+  @blend.mul_int(tenths).add(@carrier.mul_int(1_000 - tenths)).compare(Integer.from_int(0)) >= 0
 }
