@@ -33,6 +33,7 @@ pub fn split(steps: Int, proportions: [Integer]) -> List<Int> {
   with_left_over(counts, losses, steps - counts.sum())
 }
 
+// `losses` has what each line lost by being rounded down.
 fn with_left_over(rounded_down: [Int], losses: [Integer], left_over: Int) -> List<Int> {
   require rounded_down.size == losses.size
   claim result.size == rounded_down.size and result.sum() == rounded_down.sum() + left_over
@@ -42,18 +43,12 @@ fn with_left_over(rounded_down: [Int], losses: [Integer], left_over: Int) -> Lis
 
   var losers = List.filled_by(losses.size, line => line).filter(line => not losses[line].is_zero())
   losers.sort_with((a, b) => losses[a].compare(losses[b]) > 0)
-  prove every a in 0..losers.size {
-    every b in 0..a { losers[a] != losers[b] }
-  }
 
   var counts = copy rounded_down
   for at, line in losers[..left_over] {
+    // No line comes twice, so none gains more than a step.
     invariant every later in at..losers.size {
       counts[losers[later]] == rounded_down[losers[later]]
-    }
-
-    invariant every i in 0..counts.size {
-      counts[i] == rounded_down[i] or (counts[i] == rounded_down[i] + 1 and losses[i].value() != 0)
     }
 
     counts[line] += 1

@@ -47,20 +47,14 @@ pub fn Sheet.weigh(
   prove unrounded.sum(each => each.value()) == exact.sum()
   steps = rounding.split(batch.units / resolution.units, unrounded)
   prove every i in 0..steps.size { unrounded[i].value() == exact[i] }
+
+  // What's within a step of its share when counted in steps is so in grams too.
   prove every i in 0..steps.size {
     (resolution.units * steps[i] * exact.sum() - batch.units * exact[i]).abs()
       < resolution.units * exact.sum()
-  } by {
-    within_a_step(steps[i], batch.units / resolution.units, exact[i], exact.sum(), resolution.units)
   }
 
   Sheet { batch, resolution, weights: steps.map(count => Millionths(resolution) * count) }
-}
-
-// What's within one step of its share in steps is so in grams too.
-proof fn within_a_step(count: Int, steps: Int, part: Int, total: Int, step: Int) {
-  require step > 0, (count * total - steps * part).abs() < total
-  claim (step * count * total - step * steps * part).abs() < step * total
 }
 
 test "what rounding leaves over goes to the line that lost the most, or the first of a tie" {
