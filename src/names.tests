@@ -1,4 +1,5 @@
 import ./book { Mistake }
+import ./dilution { Dilution }
 import ./helpers { book_of }
 import ./plan { Plan }
 
@@ -106,8 +107,19 @@ fn broken(symbols: [Symbol; 3], gaps: [Gap; 3]) -> Text {
 }
 
 // Each place where two names are matched.
-type Meeting = limit | base_limit | supplier | ingredient | make | more | repeat(Repeat)
-type Repeat = limits | entries | lines
+type Meeting =
+  | limit
+  | base_limit
+  | supplier
+  | ingredient
+  | make
+  | more
+  | allows
+  | product
+  | carrier
+  | repeat(Repeat)
+
+type Repeat = limits | entries | lines | products | allowances
 
 // Returns whether a name that's written in two ways is taken for one, by what comes of it.
 fn is_one_name(a: Str, b: Str, meeting: Meeting) -> Bool {
@@ -119,13 +131,38 @@ fn is_one_name(a: Str, b: Str, meeting: Meeting) -> Bool {
     :ingredient => ("blend {a};1 g m;blend z;1 g {b}", "z", "m")
     :make => ("blend {a};1 g m", b, "m")
     :more => ("material {a};blend z;1 g m", "z", b)
+    :allows =>
+      ("product p;allows 1% {a};limit 5% {b};material n;contains 2% {b};blend z;1 g n", "z", "m")
+    :product => ("product {a};blend z;1 g m", "z", "m")
+    :carrier => ("material {a};blend z;1 g m", "z", "m")
+    :repeat(:products) => ("product {a};product {b};blend z;1 g m", "z", "m")
+    :repeat(:allowances) => ("product p;allows 1% {a};allows 1% {b};blend z;1 g m", "z", "m")
     :repeat(:limits) => ("limit 1% {a};limit 1% {b};blend z;1 g m", "z", "m")
     :repeat(:entries) => ("material {a};blend {b};blend z;1 g m", "z", "m")
     :repeat(:lines) => ("contains 1% {a};contains 1% {b};blend z;1 g m", "z", "m")
   }
 
-  planned = Plan(book_of("{start};{text}"), Name(make), 1, Name(more)) catch e {
-    expect e.message.starts_with("no material or blend is called") == (meeting is not :repeat(_))
+  product: Name? = match meeting {
+    :allows => Name("p")
+    :product => Name(b)
+    else => none
+  }
+
+  diluted: Dilution? = if meeting is :carrier {
+    Dilution { strength: 99, carrier: Name(b) }
+  } else {
+    none
+  }
+
+  kind = if meeting is :product { "product" } else { "material or blend" }
+  planned = Plan(
+    book_of("{start};{text}").for_product(product),
+    Name(make),
+    1,
+    Name(more),
+    diluted,
+  ) catch e {
+    expect e.message.starts_with("no {kind} is called") == (meeting is not :repeat(_))
     return meeting is :repeat(_)
   }
 
@@ -155,7 +192,15 @@ test "every kind of space and dash is just a break" {
 }
 
 test "a name of only spaces and dashes is refused as a missing one is" {
-  line = each("limit 1%", "material m;contains 1%", "blend a;1 g", "material", "blend")
+  line = each(
+    "limit 1%",
+    "material m;contains 1%",
+    "blend a;1 g",
+    "material",
+    "blend",
+    "product",
+    "product p;allows 1%",
+  )
   gap = each(break_chars())
   _ = book_of(line) catch missing {
     expect book_of("{line} {gap} -{gap}") fails missing
