@@ -68,13 +68,18 @@ pub fn find(assessment: Assessment, masses: [Mass]) -> Tenths? {
   if not assessment.without_data.is_empty() { return none }
   asked = assessment.sheet
   slacks = assessment.levels.map(level => Slack(level, masses))
+
+  // A limit that one rounding broke is likely to stop the next, so it's checked first.
+  var suspects = List<Size>()
   for tenths in reverse 1..1_000 {
     invariant every higher in tenths..1_000 { not will_do(assessment, masses, higher) }
 
     if not slacks.all(slack => slack.allows(tenths)) { continue }
     sheet = Sheet.weigh(masses, asked.batch, asked.resolution, strength_of(tenths))
       else panic("the scale has shown this batch")
-    if assessment.levels.all(level => level.is_kept_by(sheet)) { return tenths }
+    if suspects.any(at => not assessment.levels[at].is_kept_by(sheet)) { continue }
+    broken = assessment.levels.find_where(level => not level.is_kept_by(sheet)) else return tenths
+    suspects.push(broken)
   }
 
   none

@@ -32,8 +32,8 @@ awk 'BEGIN {
 "$PROGRAM" deep --make b50000 --batch 10 > out
 grep -Eq '^  x +5.0000% +5% +100.0%$' out
 
-# The strongest of 100 bases under 200 limits, at its slowest. Unrounded, every strength is exactly at
-# the last two limits, which no rounding can be, so all 999 sheets are checked to the end.
+# The strongest of 100 bases under 200 limits. Unrounded, every strength is exactly at
+# the last two limits, which no rounding can be, so all 999 sheets are tried.
 awk 'BEGIN {
   print "scale 0.001 g"
   for (s = 0; s < 198; s++) print "limit 50% s" s
