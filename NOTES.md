@@ -55,6 +55,7 @@ These hold with the carrier on the sheet too. A limit is one that applies: a `li
 - Rounding takes every weight down to a step of the scale, and gives the steps left over to the lines
   that lost the most, or the earlier of a tie. It isn't steered to get under a limit, or to give the
   blend's lines exactly their strength between them.
+- `--strength` is read as `--batch` is, by its value, so `5.0000000` is 5 and `1e1` is 10. It takes no %.
 - If an option is given twice, as in `--make A --make B`, only the last counts.
 - A name that's in a formula twice gets two lines on the sheet.
 - A base that's measured in ml needs a density of its own, since volumes don't always add.

@@ -2,7 +2,8 @@
 
 Prints a weighing sheet for a perfume blend, traces restricted substances through its bases, and
 checks the printed weights against your limits. It shows the limit that binds first, and how much
-more of a chosen oil you can add.
+more of a chosen oil you can add. It can also make a blend for a product, at a strength in a carrier,
+and find the strongest that you can make it.
 
 ## Running it
 Build it with `stet build`, which needs Python 3.11 or later and a C compiler. That writes tmp/main,
@@ -47,10 +48,61 @@ with nothing to say is left out.
 
 | Line | What it has |
 |-|-|
-| `Declared, but with no limit: …` | Every name without a limit on a `contains` line that the blend or the chosen oil reaches, even one that the book describes. |
+| `Declared, but with no limit: …` | Every name without a limit on a `contains` line that the sheet or the chosen oil reaches, even one that the book describes. |
 | `Limited, but nowhere else in the book: …` | The limits that match no material, blend or `contains` line. |
 | `Declared, but not traced through your bottle: …` | The bottles that list themselves and something else, and that such a line of another material names. |
-| `Citrus base is limited to 1.5% of a blend that uses it.` | The limit on the blend that's being made. It doesn't apply, so that you can mix your bases. |
+| `Citrus base is limited to 1.5% of a blend that uses it.` | The limit on the blend that's being made. Without `--for` or `--strength` it doesn't apply, so that you can mix your bases. |
+| `Not checked for: …` | The book's products, if there's no `--for`. |
+
+## Products and strengths
+example/products.txt has this product:
+
+    product Body oil
+      allows 0.3% eugenol
+      allows 1% geraniol
+
+To make it with 8% of a blend:
+
+    tmp/main example/*.txt --make "Chypre base" --batch 30 --for "Body oil" --strength 8 --in Jojoba
+
+```
+Chypre base at 8% in Jojoba, for Body oil: 30.00 g, weighed to 0.01 g
+
+  Ingredient          Weigh  Scale reads
+  Bergamot           1.73 g       1.73 g
+  Spice base         0.58 g       2.31 g
+  Oakmoss absolute   0.03 g       2.34 g
+  Rose otto          0.06 g       2.40 g
+  Jojoba            27.60 g      30.00 g
+
+  Restricted          Level  Limit    Used
+  eugenol           0.2052%   0.3%   68.4%
+  methyl eugenol    0.0043%  0.01%   42.3%
+  geraniol          0.0440%     1%    4.4%
+  citral            0.0424%   0.6%    7.1%
+  Oakmoss absolute  0.1000%   0.1%  100.0%
+
+Declared, but with no limit: limonene.
+
+Binds first: Oakmoss absolute, which comes from
+  Oakmoss absolute  0.1000%
+
+Strongest for this batch: 8.3%.
+
+PASS: every limit is kept.
+```
+
+- `--for` applies that product's `allows` lines as well as the `limit` lines. Where both have a name,
+  the lower figure applies, with the `limit` line's spelling and position. The whole report goes by the
+  limits that apply, and it's a mistake if none does.
+- `--strength 8 --in Jojoba` makes the batch 8% blend by weight, and the rest a carrier, which is any
+  material or blend. Each needs the other. A strength is above 0 and below 100, with up to six places.
+  The carrier has the sheet's last line, and is rounded with the rest. `--more` pours on top of it all.
+- With `--for` or `--strength`, a limit on the blend itself applies. The printed weights of the blend's
+  lines count toward it, and so does any of the blend that's in the carrier or the added oil.
+- With `--strength`, the report gives the strongest for this batch. That's the highest of 0.1%, 0.2% …
+  99.9% at which the same command would pass, and the unrounded weights would keep every limit too, or
+  else `none`. **A weaker one may still fail,** through rounding or the carrier's own substances.
 
 ## The book
 The book is one or more UTF-8 text files, in any order. example/ has one, with made-up figures.
@@ -58,7 +110,9 @@ The book is one or more UTF-8 text files, in any order. example/ has one, with m
 | Line | Meaning |
 |-|-|
 | `scale 0.01 g` | The scale's resolution. The book has one. |
-| `limit 0.5% eugenol` | The most that a blend may have, by weight, of a substance, a material or a base. The book has at least one. |
+| `limit 0.5% eugenol` | The most that a sheet may have, by weight, of a substance, a material or a base. |
+| `product Body oil` | Starts a product, which takes only `allows` lines. It may share a material's or a blend's name. |
+| `allows 0.3% eugenol` | A limit that applies only with `--for` that product. |
 | `material Clove bud` | Starts something that you buy. With no `contains` line it has no composition data, and a blend that has any of it fails. |
 | `contains 72-88% eugenol` | The supplier's range, by weight. `72% - 88%`, `5%` and `<0.1%` work too. |
 | `contains nothing restricted` | The supplier declares that there's nothing to list. |
@@ -70,7 +124,7 @@ The book is one or more UTF-8 text files, in any order. example/ has one, with m
 - Case doesn't matter in a name, and nor do spaces and dashes of any kind, so `methyleugenol` is
   `Methyl eugenol`. The exception is between two digits, where any run of them is one break:
   `Base 1-2` is `base 1 2`, and isn't `Base 12`. That goes for every name in the book, and for
-  `--make` and `--more`. A name of only spaces and dashes is a mistake.
+  `--make`, `--for`, `--in` and `--more`. A name of only spaces and dashes is a mistake.
 - Invisible characters don't matter in a name, and nor does the kind of quotation mark, or whether a
   character is wide, raised or lowered. So a name that's pasted with a soft hyphen in it matches the
   one that you typed, and `Δ³–carene` is `Δ3-carene`.
@@ -86,9 +140,9 @@ The book is one or more UTF-8 text files, in any order. example/ has one, with m
 - On a `contains` line, a hyphen straight after the first percentage always begins the top of a
   range, with or without spaces. So `72% - 88%` and `72%-88%` mean exactly what `72-88%` means. If no
   top with its % follows, or the bottom is above the top, the line is a mistake.
-- Otherwise, a name on a `contains` or `limit` line may have a % in it only if the book describes a
-  material or a blend of that name, such as `Oakmoss 10% in DPG`. That may be earlier or later, in any
-  file. So `contains 72% to 88% eugenol`, `contains 5% citral, 80% eugenol` and
+- Otherwise, a name on a `contains`, `limit` or `allows` line may have a % in it only if the book
+  describes a material or a blend of that name, such as `Oakmoss 10% in DPG`. That may be earlier or
+  later, in any file. So `contains 72% to 88% eugenol`, `contains 5% citral, 80% eugenol` and
   `limit 0.5% - 1% eugenol` are mistakes, the last even if you stock a `1% eugenol`. That goes for
   the signs ％, ﹪ and ٪ too.
 - Those mistakes stop the run even if the blend doesn't reach the line. It exits with 2, prints
@@ -103,30 +157,39 @@ The proofs start from the book as it was read, and are about the runs that make 
 say that a good book gets one. `stet prove --list-claims` lists the claims.
 
 Two things are left out of the counting in all that follows. Where a supplier names a bottle that lists
-itself, the bottle's other lines aren't traced. And the blend that's being made doesn't count toward a
-limit on its own name.
+itself, the bottle's other lines aren't traced. And without `--for` or `--strength`, the blend that's
+being made doesn't count toward a limit on its own name. A limit below is one that applies.
 
 For every book:
+- The limits that apply are the `limit` lines and the `allows` lines of the product on the command line,
+  at the lower figure where both have a name. No `limit` line is lost or loosened, and no other
+  product's figures come into it.
 - The sheet is for the blend and the batch on the command line, and the book's scale. It has each
-  line of that blend's formula, in order.
+  line of that blend's formula, in order, and then the carrier on the command line, if there is one.
 - Its weights add up to exactly the batch, and the scale can show each. Each is less than one step
-  from its exact share of the formula's weight, with ml turned into grams by that ingredient's density.
+  from its exact share, by the formula and any strength, with ml turned into grams by that
+  ingredient's density.
 - The trace that Python is given has all that's in the sheet's lines, at any depth and by every route.
   Each base has its formula's weights, each supplier's range is at its top, and each name counts toward
   its own limit. The same goes for the chosen oil's trace.
-- A blend never passes if it has a material with no composition data, at any depth, in a base or
-  under a supplier's mixture. No other blend is failed for missing data.
-- Every name on a supplier's line that the blend or the chosen oil reaches, at any depth, has a limit
-  or is in the report's paragraph on what wasn't checked. So is each bottle whose other lines are left
-  out, and the figure of any limit on the blend itself.
-- No sheet is made if a limit or a supplier's line has a name with a % in it, unless the book
-  describes a material or a blend of that name. If the name reads as the top of a range, as
-  `- 1% eugenol` does, the description needs the dash too. The check for this refuses no other book.
+- With `--for` or `--strength`, all of each of the blend's lines counts toward a limit on the blend.
+- A blend never passes if it has a material with no composition data, at any depth, in a base, in
+  the carrier or under a supplier's mixture. No other blend is failed for missing data.
+- Every name on a supplier's line that the blend, the carrier or the chosen oil reaches, at any depth,
+  has a limit or is in the report's paragraph on what wasn't checked. So is each bottle whose other
+  lines are left out, the figure of a limit on the blend itself if that's left out, and each product if
+  none was chosen.
+- No sheet is made if a `limit` line, any product's line or a supplier's line has a name with a % in
+  it, unless the book describes a material or a blend of that name. If the name reads as the top of a
+  range, as `- 1% eugenol` does, the description needs the dash too. The check for this refuses no
+  other book.
 - The verdict begins with PASS if the blend passes, and otherwise with FAIL. Apart from a request such
   as `--help`, it exits with 0 only if the blend passes and its report was written.
 
 And given what Python adds up from those traces:
-- A blend that has all its data passes exactly when the sheet's weights keep every limit in the book.
+- A blend that has all its data passes exactly when the sheet's weights keep every limit.
+- At the strongest, the same batch, rounded as any sheet is, has all its data and keeps every limit, and
+  its unrounded weights keep them too. That's so of no higher tenth, and of no tenth if it's `none`.
 - Of the limits on things that are in the blend, none has more of its allowance used than the one
   that binds first.
 - Adding the room for the chosen oil, or any smaller number of the scale's steps, keeps every limit.
@@ -145,14 +208,20 @@ And given what Python adds up from those traces:
   from" rows, and the lists of names that lack data and of limits that matched nothing.
 - The wording of the paragraph on what wasn't checked, which line each name is on, how it's spelled,
   and that the paragraph has nothing twice and nothing that doesn't belong.
+- That a second run at the strongest that's printed passes, which also needs the figure to be printed
+  right and Python to answer as it did before.
+- The order of the limits that apply, and that a run with none, or with a bad `--strength` or `--in`,
+  is refused.
 - Which lines get the steps that rounding leaves over, and the exit codes other than 0.
 
 Besides examples, every table and list in the report is compared on generated books with a plain model
 that uses no Python (src/model.tests). Those books have three files, scales from 0.000001 g to 10 g,
 percentages of up to nine places, bottles that list themselves, limits on bases and missing data under
-suppliers' mixtures. Each is also tried with its limits right at the blend's levels, and with one a
-hair below. Generated ranges have to count at their top or be refused, and generated names with a %
+suppliers' mixtures. They're made with and without a product and a carrier, beside a product that bans
+everything. Each is also tried with its limits right at the blend's levels, and with one a hair below.
+Generated ranges have to count at their top or be refused, and generated names with a %
 have to be described. Generated names with invisible characters, and with other forms of letters,
 dashes and quotes, have to share a limit just when they read the same. Generated names with any spaces
 and dashes have to match wherever names meet, unless just one has a break between two digits.
-test/large.sh runs a book of 3,000 materials, and one nested 50,000 deep.
+test/large.sh runs a book of 3,000 materials, one nested 50,000 deep, and a search for the strongest
+that tries every tenth on 100 lines and 200 limits.

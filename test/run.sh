@@ -15,6 +15,10 @@ expect_exit() {
 expect_exit 0 "$example/limits.txt" --make Evening --batch 30 --more "Rose otto"
 diff "$example/evening.out" out
 
+expect_exit 0 "$example/limits.txt" "$example/products.txt" --make "Chypre base" --batch 30 \
+  --for "Body oil" --strength 8 --in Jojoba
+diff "$example/body_oil.out" out
+
 expect_exit 1 "$example/limits.txt" --make Souk --batch 30
 grep -q '^FAIL: no composition data for Market amber' out
 
