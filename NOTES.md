@@ -1,11 +1,14 @@
 # Notes
 
 ## Open questions
-None.
+- With `--every-line`, what if the heaviest line can't give all the steps and keep one for itself? The
+  ticket takes them all from that line, and forbids a line of nothing, so no sheet can do both. For now
+  it's a mistake: the run exits with 2 and says that the batch is too small. Where the batch has a step
+  for every line, the other choice is to lower several lines.
 
 ## Rules that must always hold
-These hold with the carrier on the sheet too. A limit is one that applies: a `limit` line, or an
-`allows` line of the product that I chose.
+These hold with the carrier on the sheet too, and with `--every-line`. A limit is one that applies: a
+`limit` line, or an `allows` line of the product that I chose.
 
 1. The weights on my sheet add up to exactly the batch weight, and my scale can show each of them.
 2. A blend passes only if the weights on the sheet, and not the formula's ideal ones, keep every
@@ -22,9 +25,11 @@ These hold with the carrier on the sheet too. A limit is one that applies: a `li
     as having none.
 11. If a bottle's other lines or the blend's own limit are left out of the check, the report says so.
 12. If I run the same command at the strongest that's printed, it passes. At each higher tenth, the
-    sheet fails or the unrounded weights break a limit.
+    sheet fails, the unrounded weights break a limit, or `--every-line` can't make a sheet.
 13. Choosing a product never loosens a `limit` line, and another product's figures never affect my
     verdict.
+14. With `--every-line`, I never get a sheet with a line that weighs nothing.
+15. A line that isn't marked `raised` or `lowered` weighs exactly what it does without `--every-line`.
 
 ## Other rules
 - A limit is a percentage of the weight of the whole sheet, with its carrier if it has one.
@@ -55,6 +60,7 @@ These hold with the carrier on the sheet too. A limit is one that applies: a `li
 - Rounding takes every weight down to a step of the scale, and gives the steps left over to the lines
   that lost the most, or the earlier of a tie. It isn't steered to get under a limit, or to give the
   blend's lines exactly their strength between them.
+- `--every-line` isn't steered either: the heaviest line gives the steps even if that fails the blend.
 - `--strength` is read as `--batch` is, by its value, so `5.0000000` is 5 and `1e1` is 10. It takes no %.
 - If an option is given twice, as in `--make A --make B`, only the last counts.
 - A name that's in a formula twice gets two lines on the sheet.
