@@ -218,7 +218,7 @@ fn Book.add_line(edit self, line: Str, place: Place, edit block: Block) {
       add_limit(edit product.limits, read_limit(word, rest, place))
     }
     else => match block {
-      :outside => fail bad("expected scale, limit, material or blend")
+      :outside => fail bad("expected scale, limit, material, blend or product")
       :product(_) => fail bad("a product takes only lines like 'allows 0.5% eugenol'")
       :entry(key) => {
         edit entry = @entries.get(key) else panic("the open entry was added")
@@ -354,6 +354,6 @@ fn Entry.add_ingredient(edit self, line: Str, place: Place) {
   match edit @makeup {
     :formula(ingredients) => ingredients.push(read_ingredient(line, place))
     :no_data | :composition(_) =>
-      fail bad("expected density, contains, scale, limit, material or blend")
+      fail bad("expected density, contains, scale, limit, material, blend or product")
   }
 }

@@ -168,6 +168,14 @@ test "a mistake is reported, and no sheet is printed" with scenarios {
   }
 }
 
+test "a line that begins with an unknown word is told of products too" with scenarios {
+  (book, message) = each(
+    ("prodcut Body oil", "book:1: expected"),
+    ("material Cedar;prodcut Body oil", "book:2: expected density, contains,"),
+  )
+  expect_mistake(book, "--make a --batch 1", "{message} scale, limit, material, blend or product")
+}
+
 test "a batch has to weigh something" with scenarios {
   batch = each("0", "-1", "lots")
   blend(spice, "--make spice --batch {batch}", run => {
