@@ -4,12 +4,18 @@ import ./formula { Mass }
 import ./quantities { Amount, Millionths }
 import ./rounding
 
-// There's a weight in grams for each line of the formula, and then for any carrier.
+// What was done to a line after rounding, so that every line weighs something.
+pub type Mark = unmarked | raised | lowered
+
+// There's a weight in grams and a mark for each line of the formula, and then for any carrier.
 pub type Sheet {
   pub readonly batch: Amount,
   pub readonly resolution: Amount,
   pub readonly weights: List<Millionths>,
+  pub readonly marks: List<Mark>,
 }
+  claim @marks.size == @weights.size
+
   // **The weights add up.** They make exactly the batch, and the scale can show each of them.
   claim @weights.sum(weight => weight.units) == @batch.units
   claim every weight in @weights { weight >= 0 and weight.units % @resolution.units == 0 }
@@ -54,7 +60,33 @@ pub fn Sheet.weigh(
       < resolution.units * exact.sum()
   }
 
-  Sheet { batch, resolution, weights: steps.map(count => Millionths(resolution) * count) }
+  Sheet {
+    batch,
+    resolution,
+    weights: steps.map(count => Millionths(resolution) * count),
+    marks: List.filled(steps.size, Mark.unmarked),
+  }
+}
+
+// Gives a step to each line that weighs nothing, and takes them all from the heaviest line, or the
+// earlier of a tie. Returns none if that would leave it with nothing.
+pub fn Sheet.with_every_line(self) -> Sheet? {
+  var weights = @weights, marks = @marks, given: Millionths = 0
+  heaviest = @weights.find_max_by(weight => weight) else panic("the batch weighs something")
+  for line, weight in @weights {
+    if weight != 0 { continue }
+    given += @resolution
+    if given >= @weights[heaviest] { return none }
+    weights[line] = @resolution
+    marks[line] = :raised
+  }
+
+  if given > 0 {
+    weights[heaviest] -= given
+    marks[heaviest] = :lowered
+  }
+
+  Sheet { ..self, weights, marks }
 }
 
 test "what rounding leaves over goes to the line that lost the most, or the first of a tie" {
@@ -81,3 +113,31 @@ test "the blend's lines and the carrier's are rounded together, once" {
 }
 
 expect Sheet.weigh([1], 1.01, 0.02) is none
+
+test "the steps for lines of nothing all come off the heaviest, or the earlier of a tie" {
+  sheet = Sheet.weigh([1, 400, 1, 800, 800], 1, 0.05)?.with_every_line()
+  expect sheet?.weights == [0.05, 0.2, 0.05, 0.3, 0.4]
+  expect sheet?.marks == [:raised, :unmarked, :raised, :lowered, :unmarked]
+}
+
+test "the heaviest line is the heaviest after rounding" {
+  // Before it, these are 4.6 and 5.3.
+  expect Sheet.weigh([46, 53, 1], 10, 1)?.with_every_line()?.weights == [4, 5, 1]
+}
+
+test "a sheet that has every line is left alone, even with one step on each" {
+  rounded = Sheet.weigh([6, 12, 12], each(3, 30), 1)
+  expect rounded?.with_every_line() == rounded
+}
+
+test "the heaviest line keeps a step, or there's no sheet" {
+  expect Sheet.weigh([1, 1, 100], 3, 1)?.with_every_line()?.weights == [1, 1, 1]
+  expect Sheet.weigh([1, 1, 100], each(1, 2), 1)?.with_every_line() is none
+
+  // There's a step for each line, but no one line can give two.
+  expect Sheet.weigh([1, 1, 100, 100], 4, 1)?.with_every_line() is none
+}
+
+test "the steps that are needed may be too heavy to add up" {
+  expect Sheet.weigh([1, 1, 1], 9_000_000_000_000, 9_000_000_000_000)?.with_every_line() is none
+}
