@@ -1,5 +1,5 @@
 // blend FILE... --make NAME --batch GRAMS [--for PRODUCT] [--strength PERCENT --in CARRIER]
-//   [--more OIL]
+//   [--more OIL] [--every-line]
 import cli
 import io
 import system
@@ -20,6 +20,7 @@ data Options {
   strength: Strength?,  // the percentage of the batch, by weight, that's blend
   carrier: Text?,       // what the rest of the batch is
   more: Text?,          // an oil to find the room for
+  every_line: Bool,     // give each line that rounds to nothing a step, taken from the heaviest
 } where (strength is none) == (carrier is none), "--strength and --in need each other"
 
 type Files = List<cli.File> where it.size > 0
@@ -57,6 +58,7 @@ fn make_plan(options: Options) -> Plan {
     options.batch,
     oil,
     dilution,
+    options.every_line,
   )
 }
 
@@ -67,19 +69,20 @@ fn report_mistake(mistake: Mistake) -> u8 {
 
 fn main() -> u8 {
   // The plan is for the blend, the batch, the oil, the strength and the carrier on the command
-  // line.
-  claim before Plan.new(_, name, batch, oil, dilution) {
+  // line, and needs every line just if that does.
+  claim before Plan.new(_, name, batch, oil, dilution, needs_every_line) {
     any cli.read<Options>(_, _, _, _, _) returned asked {
       name == Name(asked.make)
         and batch == asked.batch
         and oil == asked.more.map(typed => Name(typed))
         and dilution?.strength == asked.strength
         and dilution?.carrier == asked.carrier.map(typed => Name(typed))
+        and needs_every_line == asked.every_line
     }
   }
 
   // Its limits are those of the product on the command line.
-  claim before Plan.new(applied, _, _, _, _) {
+  claim before Plan.new(applied, _, _, _, _, _) {
     any cli.read<Options>(_, _, _, _, _) returned asked {
       any Book.for_product(_, product) returned chosen {
         product == asked.product.map(typed => Name(typed)) and identical(applied, chosen)
@@ -91,7 +94,7 @@ fn main() -> u8 {
   // exception is for --help.
   claim if result == 0 {
     cli.read<Options> failed _
-      or any Plan.new(_, _, _, _, _) returned made {
+      or any Plan.new(_, _, _, _, _, _) returned made {
         made.assessment.passes() and io.printed() == report.text(made)
       }
   }

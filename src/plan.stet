@@ -33,12 +33,15 @@ spec fn sheet_lacks_data(book: Book, blend: Name, carrier: Name?) -> Bool {
   lacks_data(book, blend.key) or (carrier is some(rest) and lacks_data(book, rest.key))
 }
 
+const too_small = "the batch is too small for --every-line: the heaviest line can't spare the steps"
+
 pub fn Plan.new(
   book: Book,
   name: Name,
   batch: Amount,
   oil: Name? = none,
   asked: Dilution? = none,
+  needs_every_line: Bool = false,
 ) -> Plan {
   spec is_base = book.chosen_product is none and asked is none
 
@@ -49,14 +52,23 @@ pub fn Plan.new(
       and result.assessment.levels.map(level => level.limit) == book.limits.values()
   }
 
-  // **The sheet is the formula of the blend that was asked for,** and then any carrier.
+  // **The sheet is the formula of the blend that was asked for,** and then any carrier. It's
+  // rounded, and after that only changed if it needs every line.
   claim if succeeds {
     book.entries.get(name.key) is some(entry)
       and result.blend == entry.name
       and entry.makeup is :formula(ingredients)
-      and result.assessment.sheet.follows(
+      and formula.portions(book, entry) returns found
+      and Sheet.weigh(
+        found.map(portion => portion.mass),
+        batch,
+        result.assessment.sheet.resolution,
+        asked?.strength,
+      ) is some(rounded)
+      and rounded.follows(
         exact_proportions(ingredients.map(line => exact_mass(book, line)), asked?.strength)
       )
+      and rounded.as_printed(needs_every_line) == result.assessment.sheet
       and result.lines.size == ingredients.size + (if asked is none { 0 } else { 1 })
       and every i in 0..ingredients.size { is_name_for(book, ingredients[i].name, result.lines[i]) }
   }
@@ -97,13 +109,18 @@ pub fn Plan.new(
     weighed = result.assessment.sheet
     book.entries.get(name.key) is some(entry)
       and formula.portions(book, entry) returns found
-      and is_strongest(result.strongest, result.assessment, found.map(portion => portion.mass))
+      and is_strongest(
+        result.strongest,
+        result.assessment,
+        found.map(portion => portion.mass),
+        needs_every_line,
+      )
       and Sheet.weigh(
         found.map(portion => portion.mass),
         batch,
         weighed.resolution,
         wanted.strength,
-      ) == weighed
+      )?.as_printed(needs_every_line) == weighed
   }
 
   // **The room is for the oil that was chosen,** on top of this sheet.
@@ -164,8 +181,9 @@ pub fn Plan.new(
   masses = portions.map(portion => portion.mass)
   prove blend.makeup is :formula(ingredients)
     and masses == ingredients.map(line => exact_mass(book, line))
-  sheet = Sheet.weigh(masses, batch, resolution, asked?.strength)
+  rounded = Sheet.weigh(masses, batch, resolution, asked?.strength)
     else fail Mistake { message: "the batch isn't a whole number of the scale's steps" }
+  sheet = rounded.as_printed(needs_every_line) else fail Mistake { message: too_small }
 
   diluted = asked.map(each => Dilution { ..each, carrier: formula.find(book, each.carrier).name })
   var lines = portions.map(portion => portion.name)
@@ -192,7 +210,11 @@ pub fn Plan.new(
     product: book.chosen_product,
     lines,
     assessment,
-    strongest: if asked is none { none } else { strongest.find(assessment, masses) },
+    strongest: if asked is none {
+      none
+    } else {
+      strongest.find(assessment, masses, needs_every_line)
+    },
     addition,
     unchecked,
   }

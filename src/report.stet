@@ -85,6 +85,7 @@ fn weighing(plan: Plan) -> Text {
     reading += weight
     var row: List<Text> = [plan.lines[i].text, grams(weight, sheet), grams(reading, sheet)]
     if weight == 0 { row.push("too little to weigh") }
+    if sheet.marks[i] != :unmarked { row.push(sheet.marks[i].name) }
     rows.push(row)
   }
 

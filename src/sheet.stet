@@ -89,6 +89,11 @@ pub fn Sheet.with_every_line(self) -> Sheet? {
   Sheet { ..self, weights, marks }
 }
 
+// Returns the sheet that's printed and checked, given the rounded one.
+pub fn Sheet.as_printed(take self, needs_every_line: Bool) -> Sheet? {
+  if needs_every_line { @with_every_line() } else { self }
+}
+
 test "what rounding leaves over goes to the line that lost the most, or the first of a tie" {
   expect Sheet.weigh([1, 1, 1], 1, 0.01)?.weights == [0.34, 0.33, 0.33]
   expect Sheet.weigh([1, 2], 1, 0.05)?.weights == [0.35, 0.65]

@@ -39,8 +39,14 @@ spec fn keeps_unrounded(level: Level, masses: [Int], tenths: Int) -> Bool {
     <= level.limit.most.units * 1_000 * masses.sum() * level.shares.whole.value()
 }
 
-// At this strength the same batch passes, and its unrounded weights keep every limit too.
-spec fn will_do(assessment: Assessment, masses: [Mass], tenths: Tenths) -> Bool {
+// At this strength the same batch has a sheet that passes, and its unrounded weights keep every
+// limit too.
+spec fn will_do(
+  assessment: Assessment,
+  masses: [Mass],
+  needs_every_line: Bool,
+  tenths: Tenths,
+) -> Bool {
   assessment.without_data.is_empty()
     and (every level in assessment.levels { keeps_unrounded(level, masses, tenths) })
     and Sheet.weigh(
@@ -48,22 +54,29 @@ spec fn will_do(assessment: Assessment, masses: [Mass], tenths: Tenths) -> Bool 
       assessment.sheet.batch,
       assessment.sheet.resolution,
       strength_of(tenths),
-    ) is some(sheet)
+    )?.as_printed(needs_every_line) is some(sheet)
     and every level in assessment.levels { keeps(sheet, level.shares, level.limit) }
 }
 
 // Whether `found` will do and no higher tenth will, or it's none and no tenth will.
-pub spec fn is_strongest(found: Tenths?, assessment: Assessment, masses: [Mass]) -> Bool {
-  (if found is some(tenths) { will_do(assessment, masses, tenths) })
-    and every higher in (found else 0) + 1..1_000 { not will_do(assessment, masses, higher) }
+pub spec fn is_strongest(
+  found: Tenths?,
+  assessment: Assessment,
+  masses: [Mass],
+  needs_every_line: Bool,
+) -> Bool {
+  (if found is some(tenths) { will_do(assessment, masses, needs_every_line, tenths) })
+    and every higher in (found else 0) + 1..1_000 {
+      not will_do(assessment, masses, needs_every_line, higher)
+    }
 }
 
 // The assessment is of these masses in a carrier, at any strength.
-pub fn find(assessment: Assessment, masses: [Mass]) -> Tenths? {
+pub fn find(assessment: Assessment, masses: [Mass], needs_every_line: Bool) -> Tenths? {
   require masses.size > 0, assessment.sheet.weights.size == masses.size + 1
 
   // **The strongest passes, and nothing stronger will do.**
-  claim is_strongest(result, assessment, masses)
+  claim is_strongest(result, assessment, masses, needs_every_line)
 
   if not assessment.without_data.is_empty() { return none }
   asked = assessment.sheet
@@ -72,11 +85,14 @@ pub fn find(assessment: Assessment, masses: [Mass]) -> Tenths? {
   // A limit that one rounding broke is likely to stop the next, so it's checked first.
   var suspects = List<Size>()
   for tenths in reverse 1..1_000 {
-    invariant every higher in tenths..1_000 { not will_do(assessment, masses, higher) }
+    invariant every higher in tenths..1_000 {
+      not will_do(assessment, masses, needs_every_line, higher)
+    }
 
     if not slacks.all(slack => slack.allows(tenths)) { continue }
-    sheet = Sheet.weigh(masses, asked.batch, asked.resolution, strength_of(tenths))
+    rounded = Sheet.weigh(masses, asked.batch, asked.resolution, strength_of(tenths))
       else panic("the scale has shown this batch")
+    sheet = rounded.as_printed(needs_every_line) else continue
     if suspects.any(at => not assessment.levels[at].is_kept_by(sheet)) { continue }
     broken = assessment.levels.find_where(level => not level.is_kept_by(sheet)) else return tenths
     suspects.push(broken)

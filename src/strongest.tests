@@ -15,10 +15,15 @@ const shelf = """
 
   """
 
-fn strongest_in(carrier: Str, limits: Str, batch: Amount = 100) -> Tenths? {
+fn strongest_in(
+  carrier: Str,
+  limits: Str,
+  batch: Amount = 100,
+  needs_every_line: Bool = false,
+) -> Tenths? {
   // The strength that was asked for makes no difference.
   asked = Dilution { strength: strength_of(each(1, 999)), carrier: Name(carrier) }
-  Plan(book_of(shelf + limits), Name("a"), batch, none, asked).strongest
+  Plan(book_of(shelf + limits), Name("a"), batch, none, asked, needs_every_line).strongest
 }
 
 test "the strongest may be exactly at a limit, and is from 0.1% to 99.9%" {
@@ -45,4 +50,22 @@ test "a carrier's own substance can leave just one strength, or none" {
 test "no strength will do if data is missing" {
   expect strongest_in("attar", "limit 100% x") is none
   expect strongest_in("oil", "0.000001 g attar;limit 100% x") is none
+}
+
+test "with every line, the strongest goes by the raised weights" {
+  // From 95% the carrier is weighed as nothing, or else raised to 0.1 g.
+  expect strongest_in("macerate", "limit 0.5% y", 1) == 999
+  expect strongest_in("macerate", "limit 0.5% y", 1, needs_every_line: true) is none
+
+  // Up to 4.9% the blend is.
+  expect strongest_in("oil", "limit 4% x", 1) == 49
+  expect strongest_in("oil", "limit 4% x", 1, needs_every_line: true) is none
+}
+
+test "a strength at which the heaviest line can't spare the steps won't do" {
+  // Two lines always come to nothing, so the heaviest needs three of the five steps. Only the
+  // carrier can have them, and above 53.3% it's rounded down to two.
+  book = book_of(shelf + "1 g m;0.000001 g m;0.000001 g m;limit 100% x")
+  asked = Dilution { strength: 1, carrier: Name("oil") }
+  expect Plan(book, Name("a"), 0.5, none, asked, needs_every_line: true).strongest == 533
 }
