@@ -23,5 +23,12 @@ pub fn plan_of(shop: Shop, oil: Int) -> Plan {
     carrier: Name(names[each.carrier]),
   })
 
-  Plan(read.for_product(product), Name(names[made]), batch, Name(names[oil]), diluted)
+  Plan(
+    read.for_product(product),
+    Name(names[made]),
+    batch,
+    Name(names[oil]),
+    diluted,
+    shop.needs_every_line,
+  )
 }

@@ -148,11 +148,17 @@ pub data Shop {
   has_products: Bool = false,
   is_for_balm: Bool = false,
   dilution: Dilution? = none,
+  needs_every_line: Bool = false,
 }
 
-pub fn Shop.new(take draft: Draft, fit: Fit, order: Order? = none) -> Shop {
+pub fn Shop.new(
+  take draft: Draft,
+  fit: Fit,
+  order: Order? = none,
+  needs_every_line: Bool = false,
+) -> Shop {
   if fit is not :as_drawn | :roomy { draft.without_data.clear() }
-  var shop = Shop { draft, limits: [] }
+  var shop = Shop { draft, limits: [], needs_every_line }
   if order is some(asked) {
     shop.has_products = true
     shop.is_for_balm = asked.is_for_balm
@@ -318,7 +324,7 @@ fn Shop.proportions(self) -> List<(Int, i128)> {
 
 // Returns each line's thing, and its weight in steps of the scale. Every weight is rounded down,
 // and the steps that are left over go to the lines that lost the most, or the earlier of a tie.
-pub fn Shop.weights(self) -> List<(Int, Int)> {
+pub fn Shop.rounded(self) -> List<(Int, Int)> {
   lines = @proportions()
   total = lines.sum(line => line.1)
   var weights = lines.map(line => (line.0, Int(i128(@draft.batch) * line.1 / total)))
@@ -331,6 +337,21 @@ pub fn Shop.weights(self) -> List<(Int, Int)> {
 
   weights
 }
+
+// With --every-line, each line that came to nothing gets a step. They all come off the line that
+// was heaviest after rounding, or the earlier of a tie.
+pub fn Shop.weights(self) -> List<(Int, Int)> {
+  rounded = @rounded()
+  if not @needs_every_line { return rounded }
+
+  heaviest = rounded.find_where(line => rounded.all(other => other.1 <= line.1))
+    else panic("one is heaviest")
+  var weights = rounded.map(line => (line.0, max(line.1, 1)))
+  weights[heaviest].1 -= rounded.count(line => line.1 == 0)
+  weights
+}
+
+pub fn Shop.has_sheet(self) -> Bool { not @needs_every_line or @weights().all(line => line.1 > 0) }
 
 fn mixture_of(lines: [(Int, Int)]) -> Mixture {
   lines.map(line => Part { thing: line.0, weight: ratio(line.1) })
@@ -358,6 +379,7 @@ pub fn Shop.at_tenths(self, tenths: Int) -> Shop {
 pub fn Shop.strongest(self) -> Int? {
   for tenths in reverse 1..=999 {
     other = @at_tenths(tenths)
+    if not other.has_sheet() { continue }
     if other.passes(other.unrounded_sheet()) and other.passes(other.sheet()) { return tenths }
   }
 

@@ -1,5 +1,6 @@
 // Compares what's printed with the model.
 import decimal
+import ./book { Mistake }
 import ./helpers { plan_of }
 import ./model {
   Draft, Fit, Limit, Order, Part, Pick, Ratio, Shop, described_count, made, names, ratio,
@@ -31,8 +32,15 @@ fn expect_rounded_up(text: Str, places: Int, exact: Ratio) {
   expect not exact.exceeds(shown) and exact.plus(ratio(1, 10.pow(places + 2))).exceeds(shown)
 }
 
+fn note_for(weight: Int, rounded: Int) -> Str {
+  if weight > rounded { return "raised" }
+  if weight < rounded { return "lowered" }
+  if weight == 0 { "too little to weigh" } else { "" }
+}
+
 fn expect_sheet(report: Str, shop: Shop) {
   weights = shop.weights()
+  rounded = shop.rounded()
   rows = section(report, "Ingredient")[1..]
   expect rows.size == weights.size
   var reading = 0
@@ -41,7 +49,7 @@ fn expect_sheet(report: Str, shop: Shop) {
     words = rows[i].words().list()
     expect words[0] == names[thing] and is_same(steps(words[1], shop), ratio(weight))
     expect is_same(steps(words[3], shop), ratio(reading))
-    expect rows[i].ends_with("too little to weigh") == (weight == 0)
+    expect words[5..].join(" ") == note_for(weight, rounded[i].1)
   }
 
   expect reading == shop.draft.batch
@@ -222,4 +230,23 @@ test "the report agrees with the model for products and strengths" (
   set_time_limit(120s)
 
   expect_report(Shop(draft, each(Fit.all), order), pick % described_count)
+}
+
+test "the report agrees with the model with every line" (
+  draft: Draft,
+  order: Order,
+  fit: Fit,
+  pick: Pick,
+) {
+  set_time_limit(120s)
+
+  // Lines come to nothing most often in a small batch, and the smallest can't spare the steps.
+  batch = each(draft.batch, draft.batch % 40 + 1, draft.batch % 5 + 1)
+  shop = Shop(Draft { ..draft, batch }, fit, order, needs_every_line: true)
+  oil = pick % described_count
+  if shop.has_sheet() {
+    expect_report(shop, oil)
+  } else {
+    expect plan_of(shop, oil) fails Mistake { .. }
+  }
 }
