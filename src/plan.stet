@@ -33,6 +33,18 @@ spec fn sheet_lacks_data(book: Book, blend: Name, carrier: Name?) -> Bool {
   lacks_data(book, blend.key) or (carrier is some(rest) and lacks_data(book, rest.key))
 }
 
+// The sheet lacks data just when one of its lines does.
+proof fn lacks_data_by_lines(book: Book, blend: Name, carrier: Name?, lines: [Name]) {
+  require book.entries.get(blend.key) is some(entry)
+    and entry.makeup is :formula(ingredients)
+    and lines.size == ingredients.size + (if carrier is none { 0 } else { 1 })
+    and every i in 0..ingredients.size { is_name_for(book, ingredients[i].name, lines[i]) }
+  require if carrier is some(rest) { lines.last() is some(last) and is_name_for(book, rest, last) }
+  claim sheet_lacks_data(book, blend, carrier) == any line in lines { lacks_data(book, line.key) }
+
+  meaning.lacks_data_by_parts(book, blend.key)
+}
+
 const too_small = "the batch is too small for --every-line: the heaviest line can't spare the steps"
 
 pub fn Plan.new(
@@ -68,9 +80,32 @@ pub fn Plan.new(
       and rounded.follows(
         exact_proportions(ingredients.map(line => exact_mass(book, line)), asked?.strength)
       )
-      and rounded.as_printed(needs_every_line) == result.assessment.sheet
+      and (if needs_every_line { rounded.with_every_line() } else { rounded })
+        == result.assessment.sheet
       and result.lines.size == ingredients.size + (if asked is none { 0 } else { 1 })
       and every i in 0..ingredients.size { is_name_for(book, ingredients[i].name, result.lines[i]) }
+  }
+
+  // **With every line, no line weighs nothing.**
+  claim if succeeds and needs_every_line {
+    every weight in result.assessment.sheet.weights { weight > 0 }
+  }
+
+  // **A line that isn't marked weighs what rounding gave it,** as it does without every line.
+  claim if succeeds {
+    printed = result.assessment.sheet
+    book.entries.get(name.key) is some(entry)
+      and formula.portions(book, entry) returns found
+      and Sheet.weigh(
+        found.map(portion => portion.mass),
+        batch,
+        printed.resolution,
+        asked?.strength,
+      ) is some(rounded)
+      and printed.weights.size == rounded.weights.size
+      and every line, mark in printed.marks {
+        (mark == :unmarked) == (printed.weights[line] == rounded.weights[line])
+      }
   }
 
   claim if succeeds and asked is some(wanted) {
@@ -189,11 +224,12 @@ pub fn Plan.new(
   var lines = portions.map(portion => portion.name)
   if diluted is some(found) { lines.push(found.carrier) }
   trace = Trace.of(book, lines)
-  proof meaning.lacks_data_by_parts(book, name.key)
+  proof lacks_data_by_lines(book, name, asked?.carrier, lines)
   is_finished = book.chosen_product is not none or asked is not none
   own_lines = if is_finished { portions.size } else { 0 }
   expanded = own_limit.count_lines(Fractions.expand(trace, limits.size), limits, name, own_lines)
   assessment = Assessment(sheet, trace, limits, expanded)
+  prove assessment.without_data.is_empty() == not sheet_lacks_data(book, name, asked?.carrier)
   addition = oil.map(chosen => Addition(book, assessment, chosen))
   unchecked = Unchecked(book, name, reached_keys(book, lines, trace, oil), is_finished)
   prove every key, _ in book.entries {

@@ -42,6 +42,7 @@ pub fn Sheet.weigh(
     sheet.batch == batch
       and sheet.resolution == resolution
       and sheet.weights.size == masses.size + (if strength is none { 0 } else { 1 })
+      and every mark in sheet.marks { mark == :unmarked }
   }
 
   // **The formula is followed,** and so is the strength.
@@ -68,19 +69,65 @@ pub fn Sheet.weigh(
   }
 }
 
+// Whether no line is heavier than this one, and no earlier line is as heavy.
+spec fn Sheet.is_heaviest(self, line: Int) -> Bool {
+  weight = @weights.get(line) else return false
+  every other, each in @weights {
+    if other < line { each < weight } else { each <= weight }
+  }
+}
+
 // Gives a step to each line that weighs nothing, and takes them all from the heaviest line, or the
 // earlier of a tie. Returns none if that would leave it with nothing.
 pub fn Sheet.with_every_line(self) -> Sheet? {
+  spec needed = @weights.count(weight => weight == 0) * @resolution.units
+
+  // There's a sheet just if some line can give all the steps, and still weigh something.
+  claim (result is not none) == any weight in @weights { weight.units > needed }
+  claim if result is some(sheet) {
+    sheet.batch == @batch
+      and sheet.resolution == @resolution
+      and sheet.weights.size == @weights.size
+  }
+
+  // **Only the lines of nothing and the heaviest change,** and each that does is marked.
+  claim if result is some(sheet) {
+    every line, weight in @weights {
+      if weight == 0 {
+        sheet.weights[line] == @resolution and sheet.marks[line] == :raised
+      } else if needed > 0 and @is_heaviest(line) {
+        sheet.weights[line].units == weight.units - needed and sheet.marks[line] == :lowered
+      } else {
+        sheet.weights[line] == weight and sheet.marks[line] == @marks[line]
+      }
+    }
+  }
+
   var weights = @weights, marks = @marks, given: Millionths = 0
   heaviest = @weights.find_max_by(weight => weight) else panic("the batch weighs something")
+  prove @is_heaviest(heaviest) and @weights[heaviest] > 0
+  prove every line in 0..@weights.size { @is_heaviest(line) == (line == heaviest) }
   for line, weight in @weights {
+    invariant given.units == @weights[..line].count(each => each == 0) * @resolution.units
+    invariant given < @weights[heaviest]
+    invariant weights.size == @weights.size and marks.size == @marks.size
+    invariant every i in 0..@weights.size {
+      if i < line and @weights[i] == 0 {
+        weights[i] == @resolution and marks[i] == :raised
+      } else {
+        weights[i] == @weights[i] and marks[i] == @marks[i]
+      }
+    }
+
     if weight != 0 { continue }
+    proof count_join(@weights[..line + 1], @weights[line + 1..], each => each == 0)
     given += @resolution
     if given >= @weights[heaviest] { return none }
     weights[line] = @resolution
     marks[line] = :raised
   }
 
+  prove @weights[heaviest].units > needed
   if given > 0 {
     weights[heaviest] -= given
     marks[heaviest] = :lowered
