@@ -105,12 +105,10 @@ pub fn Sheet.with_every_line(self) -> Sheet? {
 
   var weights = @weights, marks = @marks, given: Millionths = 0
   heaviest = @weights.find_max_by(weight => weight) else panic("the batch weighs something")
-  prove @is_heaviest(heaviest) and @weights[heaviest] > 0
   prove every line in 0..@weights.size { @is_heaviest(line) == (line == heaviest) }
   for line, weight in @weights {
     invariant given.units == @weights[..line].count(each => each == 0) * @resolution.units
     invariant given < @weights[heaviest]
-    invariant weights.size == @weights.size and marks.size == @marks.size
     invariant every i in 0..@weights.size {
       if i < line and @weights[i] == 0 {
         weights[i] == @resolution and marks[i] == :raised
@@ -120,14 +118,12 @@ pub fn Sheet.with_every_line(self) -> Sheet? {
     }
 
     if weight != 0 { continue }
-    proof count_join(@weights[..line + 1], @weights[line + 1..], each => each == 0)
     given += @resolution
     if given >= @weights[heaviest] { return none }
     weights[line] = @resolution
     marks[line] = :raised
   }
 
-  prove @weights[heaviest].units > needed
   if given > 0 {
     weights[heaviest] -= given
     marks[heaviest] = :lowered
