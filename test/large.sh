@@ -24,6 +24,16 @@ grep -Eq '^  common +1.0000% +1% +100.0%$' out
 grep -Eq ' 1000.000 g$' out
 grep -q '^Room for more b599: any amount' out
 
+# In 1,000 steps, most of those lines come to nothing. Only a carrier can spare the steps for them.
+"$PROGRAM" wide --make all --batch 1 --strength 10 --in m0 --every-line > out
+[ "$(grep -c ' 0.000 g' out)" = 0 ]
+grep -Eq '^  m0 .* 1.000 g  lowered$' out
+code=0
+"$PROGRAM" wide --make all --batch 1 --every-line > out 2> err || code=$?
+[ "$code" = 2 ]
+[ ! -s out ]
+grep -q 'too small for --every-line' err
+
 # Blends nested 50,000 deep, with 2^50,000 routes to the one material.
 awk 'BEGIN {
   print "scale 0.01 g\nlimit 5% x\nmaterial b0\ncontains 2-5% x"
