@@ -104,6 +104,31 @@ PASS: every limit is kept.
   99.9% at which the same command would pass, and the unrounded weights would keep every limit too, or
   else `none`. **A weaker one may still fail,** through rounding or the carrier's own substances.
 
+## Small trial batches
+In a small batch a line may round to nothing, and is then marked `too little to weigh`. To have a little
+too much of it instead, add `--every-line`, which goes with any of the other options:
+
+    tmp/main example/shop.txt example/limits.txt --make Evening --batch 1 --every-line
+
+```
+  Ingredient    Weigh  Scale reads
+  Chypre base  0.08 g       0.08 g
+  Spice base   0.02 g       0.10 g
+  Rose otto    0.01 g       0.11 g  raised
+  Jojoba       0.89 g       1.00 g  lowered
+```
+
+- The sheet is first rounded as usual. Then each line that came to nothing gets one step of the scale,
+  and is marked `raised`. Those steps all come off the line that was heaviest after rounding, or the
+  earlier of a tie, which is marked `lowered`. Either may be the carrier's. No other line changes.
+- A base is still weighed as one line, so nothing inside it is raised.
+- The whole report goes by these weights, so **a raised line can fail a blend** that passes without the
+  option. The sheet above does, with too much methyl eugenol from the rose.
+- If the heaviest line can't give all the steps and keep one, the batch is too small. That's a mistake,
+  so it exits with 2 and prints no sheet.
+- The strongest is that of the same command, with `--every-line`. A strength for which the batch is too
+  small doesn't count.
+
 ## The book
 The book is one or more UTF-8 text files, in any order. example/ has one, with made-up figures.
 
@@ -166,9 +191,12 @@ For every book:
   product's figures come into it.
 - The sheet is for the blend and the batch on the command line, and the book's scale. It has each
   line of that blend's formula, in order, and then the carrier on the command line, if there is one.
-- Its weights add up to exactly the batch, and the scale can show each. Each is less than one step
-  from its exact share, by the formula and any strength, with ml turned into grams by that
-  ingredient's density.
+- Its weights add up to exactly the batch, and the scale can show each. Each that isn't marked `raised`
+  or `lowered` is less than one step from its exact share, by the formula and any strength, with ml
+  turned into grams by that ingredient's density. Without `--every-line`, none is marked so.
+- With `--every-line`, no line weighs nothing. Each that rounded to nothing has one step and is marked
+  `raised`. If there's any, the heaviest after rounding, or the earlier of a tie, gives them all and is
+  marked `lowered`. Every other line is unmarked, and weighs what it does without the option.
 - The trace that Python is given has all that's in the sheet's lines, at any depth and by every route.
   Each base has its formula's weights, each supplier's range is at its top, and each name counts toward
   its own limit. The same goes for the chosen oil's trace.
@@ -188,8 +216,9 @@ For every book:
 
 And given what Python adds up from those traces:
 - A blend that has all its data passes exactly when the sheet's weights keep every limit.
-- At the strongest, the same batch, rounded as any sheet is, has all its data and keeps every limit, and
-  its unrounded weights keep them too. That's so of no higher tenth, and of no tenth if it's `none`.
+- At the strongest, the same batch has a sheet, rounded as any is and with `--every-line` if that was
+  given. It has all its data and keeps every limit, and its unrounded weights keep them too. That's so
+  of no higher tenth, and of no tenth if it's `none`.
 - Of the limits on things that are in the blend, none has more of its allowance used than the one
   that binds first.
 - Adding the room for the chosen oil, or any smaller number of the scale's steps, keeps every limit.
@@ -204,8 +233,8 @@ And given what Python adds up from those traces:
 - That a good book isn't refused, and that a circle of blends is.
 - The Python (src/expansion.py), which adds up the routes in exact fractions. The shape of its answer
   is checked on every call, but not its values. It runs in a sandbox, without your files or the network.
-- The printed text: that it has every section, with each figure and name in its place, the "comes
-  from" rows, and the lists of names that lack data and of limits that matched nothing.
+- The printed text: that it has every section, with each figure, name and mark in its place, the
+  "comes from" rows, and the lists of names that lack data and of limits that matched nothing.
 - The wording of the paragraph on what wasn't checked, which line each name is on, how it's spelled,
   and that the paragraph has nothing twice and nothing that doesn't belong.
 - That a second run at the strongest that's printed passes, which also needs the figure to be printed
@@ -219,9 +248,10 @@ that uses no Python (src/model.tests). Those books have three files, scales from
 percentages of up to nine places, bottles that list themselves, limits on bases and missing data under
 suppliers' mixtures. They're made with and without a product and a carrier, beside a product that bans
 everything. Each is also tried with its limits right at the blend's levels, and with one a hair below.
+Others are made with `--every-line`, in batches down to one step.
 Generated ranges have to count at their top or be refused, and generated names with a %
 have to be described. Generated names with invisible characters, and with other forms of letters,
 dashes and quotes, have to share a limit just when they read the same. Generated names with any spaces
 and dashes have to match wherever names meet, unless just one has a break between two digits.
-test/large.sh runs a book of 3,000 materials, one nested 50,000 deep, and a search for the strongest
-that tries every tenth on 100 lines and 200 limits.
+test/large.sh runs a book of 3,000 materials, with and without `--every-line`, one nested 50,000 deep,
+and a search for the strongest that tries every tenth on 100 lines and 200 limits.
