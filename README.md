@@ -178,12 +178,18 @@ The book is one or more UTF-8 text files, in any order. example/ has one, with m
   "Limited, but" lines.
 
 ## What's proved
-The proofs start from the book as it was read, and are about the runs that make a sheet. They don't
-say that a good book gets one. `stet prove --list-claims` lists the claims.
+The proofs are about the runs that make a sheet, and don't say that a good book gets one. They start
+from the book as it was read, and end at the figures that go into the report. **Reading the book,
+matching its names, Python's sums and printing the figures are only tested.**
+`stet prove --list-claims` lists the claims.
 
-Two things are left out of the counting in all that follows. Where a supplier names a bottle that lists
-itself, the bottle's other lines aren't traced. And without `--for` or `--strength`, the blend that's
-being made doesn't count toward a limit on its own name. A limit below is one that applies.
+A limit below is one that applies. All the rules share these exceptions:
+- Where a supplier names a bottle that lists itself, the bottle's other lines aren't traced. So neither
+  a restricted substance nor missing data under them fails the blend.
+- Where such a bottle is an ingredient, only the percentage that it lists counts toward a limit on its
+  name.
+- Without `--for` or `--strength`, the sheet doesn't count toward a limit on the blend that's being
+  made. Any of that blend in the chosen oil still counts, for the room.
 
 For every book:
 - The limits that apply are the `limit` lines and the `allows` lines of the product on the command line,
@@ -191,34 +197,33 @@ For every book:
   product's figures come into it.
 - The sheet is for the blend and the batch on the command line, and the book's scale. It has each
   line of that blend's formula, in order, and then the carrier on the command line, if there is one.
-- Its weights add up to exactly the batch, and the scale can show each. Each that isn't marked `raised`
-  or `lowered` is less than one step from its exact share, by the formula and any strength, with ml
-  turned into grams by that ingredient's density. Without `--every-line`, none is marked so.
+- Its weights add up to exactly the batch, and the scale can show each.
+- Each weight is less than one step from its exact share, unless `--every-line` marked it `raised` or
+  `lowered`. The share goes by the formula and any strength, with ml turned into grams by density.
 - With `--every-line`, no line weighs nothing. Each that rounded to nothing has one step and is marked
-  `raised`. If there's any, the heaviest after rounding, or the earlier of a tie, gives them all and is
+  `raised`. The heaviest line after rounding, or the earlier of a tie, gives all those steps and is
   marked `lowered`. Every other line is unmarked, and weighs what it does without the option.
-- The trace that Python is given has all that's in the sheet's lines, at any depth and by every route.
+- Python is given all that's in the sheet's lines and the chosen oil, at any depth and by every route.
   Each base has its formula's weights, each supplier's range is at its top, and each name counts toward
-  its own limit. The same goes for the chosen oil's trace.
-- With `--for` or `--strength`, all of each of the blend's lines counts toward a limit on the blend.
+  its own limit.
+- With `--for` or `--strength`, the whole weight of the blend's lines counts toward a limit on the blend.
 - A blend never passes if it has a material with no composition data, at any depth, in a base, in
   the carrier or under a supplier's mixture. No other blend is failed for missing data.
 - Every name on a supplier's line that the blend, the carrier or the chosen oil reaches, at any depth,
-  has a limit or is in the report's paragraph on what wasn't checked. So is each bottle whose other
-  lines are left out, the figure of a limit on the blend itself if that's left out, and each product if
-  none was chosen.
-- No sheet is made if a `limit` line, any product's line or a supplier's line has a name with a % in
-  it, unless the book describes a material or a blend of that name. If the name reads as the top of a
-  range, as `- 1% eugenol` does, the description needs the dash too. The check for this refuses no
-  other book.
-- The verdict begins with PASS if the blend passes, and otherwise with FAIL. Apart from a request such
-  as `--help`, it exits with 0 only if the blend passes and its report was written.
+  has a limit or is listed as not checked. That list also has each bottle whose other lines weren't
+  traced, a limit on the blend itself if it was left out, and each product if none was chosen.
+- No sheet is made if a name on a `limit`, `allows` or `contains` line has a % in it, unless the book
+  describes a material or a blend of that name. That `limit 0.5% - 1% eugenol` is refused even if you
+  stock a `1% eugenol` is only tested.
+- The verdict begins with PASS if the blend passes, and otherwise with FAIL.
+- Once its options are accepted, the command exits with 0 only if the blend passes and its report was
+  written. That a bad option is refused is only tested.
 
-And given what Python adds up from those traces:
+And if Python's sums are right:
 - A blend that has all its data passes exactly when the sheet's weights keep every limit.
-- At the strongest, the same batch has a sheet, rounded as any is and with `--every-line` if that was
-  given. It has all its data and keeps every limit, and its unrounded weights keep them too. That's so
-  of no higher tenth, and of no tenth if it's `none`.
+- The strongest is the highest tenth at which the same batch has a sheet that passes, and its unrounded
+  weights keep every limit too. It's `none` only if there's no such tenth. With `--every-line`, it goes
+  by the sheets that the option makes.
 - Of the limits on things that are in the blend, none has more of its allowance used than the one
   that binds first.
 - Adding the room for the chosen oil, or any smaller number of the scale's steps, keeps every limit.
