@@ -1,10 +1,7 @@
 # Notes
 
 ## Open questions
-- With `--every-line`, what if the heaviest line can't give all the steps and keep one for itself? The
-  ticket takes them all from that line, and forbids a line of nothing, so no sheet can do both. For now
-  it's a mistake: the run exits with 2 and says that the batch is too small. Where the batch has a step
-  for every line, the other choice is to lower several lines.
+None.
 
 ## Rules that must always hold
 These hold with the carrier on the sheet too, and with `--every-line`. A limit is one that applies: a
@@ -61,6 +58,7 @@ These hold with the carrier on the sheet too, and with `--every-line`. A limit i
   that lost the most, or the earlier of a tie. It isn't steered to get under a limit, or to give the
   blend's lines exactly their strength between them.
 - `--every-line` isn't steered either: the heaviest line gives the steps even if that fails the blend.
+  If it can't spare them, no other line is lowered, even where the batch has a step for every line.
 - `--strength` is read as `--batch` is, by its value, so `5.0000000` is 5 and `1e1` is 10. It takes no %.
 - If an option is given twice, as in `--make A --make B`, only the last counts.
 - A name that's in a formula twice gets two lines on the sheet.
