@@ -155,3 +155,63 @@ test "a name with a % on an allows line needs a material or a blend, and a produ
   book = book_of(start + each("1% x", "1% x;product 1% x", "- 1% x;material 1% x"))
   expect book.check_names() fails Mistake { place: some(Place { line: 3, .. }), .. }
 }
+
+table Kind | first_line: Str | second_line: Str {
+  material | "contains 1% x" | "density 1 g/ml"
+  blend    | "1 g x"         | "density 1 g/ml"
+  product  | "allows 1% x"   | "allows 2% y"
+}
+
+// How a line is commented out.
+table Signs | text: Str {
+  usual     | "# "
+  joined    | "#"
+  several   | "###"
+  twice     | "# # "
+  spaced    | " \t##\u{a0}\t"
+}
+
+// A line that ends no block.
+table Aside | text: Str {
+  blank     | ""
+  bare      | "#"
+  plural    | "# materials vary"
+  capital   | "# Blend well"
+  label     | "# product: soap"
+  later     | "# my blend"
+  limit     | "# limit 1% x"
+}
+
+data BodyLine { above: Aside, signs: Signs? }
+data Section { kind: Kind, signs: Signs?, body: [BodyLine; 2] }
+type Sections = List<Section> where it.size <= 4
+
+test "a line stays in the block that it was written for, or is refused" (sections: Sections) {
+  // `meant` has a blank line in place of each comment.
+  var typed = List<Text>(), meant = List<Text>(), cut_off = List<Int>()
+  for i, section in sections {
+    heading = "{section.kind.name} n{i}"
+    typed.push("{section.signs?.text else ""}{heading}")
+    meant.push(if section.signs is none { heading } else { "" })
+    for j, line in section.body {
+      text = if j == 0 { section.kind.first_line } else { section.kind.second_line }
+      typed.append([line.above.text, "{line.signs?.text else ""}{text}"])
+      meant.append(["", if line.signs is none { text } else { "" }])
+      if section.signs is not none and line.signs is none { cut_off.push(typed.size) }
+    }
+  }
+
+  book = book_of(typed.join("\n")) catch e {
+    expect e.place == cut_off.first().map(line => at(line)) and e.message.contains("comment")
+    return
+  }
+
+  expect cut_off.is_empty()
+  expect book == book_of(meant.join("\n"))
+}
+
+test "a comment of just a block's first word ends a block, and any block may follow it" {
+  start = "blend a;1 g b;# {each(Kind.all).name}"
+  expect is_refused("{start};1 g c", "comment on line 3")
+  _ = book_of("{start};{each("scale 1 g", "limit 1% x", "material c", "blend c", "product c")}")
+}
