@@ -27,12 +27,16 @@ These hold with the carrier on the sheet too, and with `--every-line`. A limit i
     verdict.
 14. With `--every-line`, I never get a sheet with a line that weighs nothing.
 15. A line that isn't marked `raised` or `lowered` weighs exactly what it does without `--every-line`.
+16. Commenting out a block's first line never gives its other lines to another material, blend or
+    product.
 
 ## Other rules
 - A limit is a percentage of the weight of the whole sheet, with its carrier if it has one.
 - A product may have no `allows` lines. Just the `limit` lines then apply to it.
-- A product's block ends at the next `scale`, `limit`, `material`, `blend` or `product` line, or with
-  its file.
+- A block ends at the next `scale`, `limit`, `material`, `blend` or `product` line, at a comment whose
+  first word is one of the last three, or with its file.
+- A comment's `#` signs may have spaces between them, and its first word runs to the next space. So
+  `# # blend Old` ends a block, and `# blend: old` doesn't.
 - The limit that binds first is the one with the largest part of its allowance used. The room for an
   oil also names the limit that stops that oil, which may be another.
 - More oil is poured on top, so the batch grows.

@@ -146,6 +146,12 @@ The book is one or more UTF-8 text files, in any order. example/ has one, with m
 | `density 1.05 g/ml` | Needed by a material or a blend that's measured in ml. |
 | `# a comment` | Needs a line of its own. |
 
+- A comment whose first word, after its `#` signs and any spaces, is `material`, `blend` or `product`,
+  in lower case, ends the block above it. A `contains`, `density`, `allows` or ingredient line that it
+  cuts off is a mistake, even if the blend doesn't reach it, so comment out the whole block. Blank lines
+  and other comments end nothing.
+- **If you delete a block's first line, that can't be noticed.** Its other lines join the block above,
+  and a blend may then pass that shouldn't.
 - Case doesn't matter in a name, and nor do spaces and dashes of any kind, so `methyleugenol` is
   `Methyl eugenol`. The exception is between two digits, where any run of them is one break:
   `Base 1-2` is `base 1 2`, and isn't `Base 12`. That goes for every name in the book, and for
@@ -254,6 +260,7 @@ percentages of up to nine places, bottles that list themselves, limits on bases 
 suppliers' mixtures. They're made with and without a product and a carrier, beside a product that bans
 everything. Each is also tried with its limits right at the blend's levels, and with one a hair below.
 Others are made with `--every-line`, in batches down to one step.
+In generated books with any lines commented out, each other line has to stay in its block or be refused.
 Generated ranges have to count at their top or be refused, and generated names with a %
 have to be described. Generated names with invisible characters, and with other forms of letters,
 dashes and quotes, have to share a limit just when they read the same. Generated names with any spaces

@@ -164,8 +164,9 @@ type BadLine { message: Text }
 
 fn bad(take message: Text) -> BadLine { BadLine { message } }
 
-// What the last lines have been describing, by its key.
-type Block = outside | entry(Text) | product(Text)
+// What the last lines have been describing, by its key. One that's commented out has only the
+// number of its first line.
+type Block = outside | entry(Text) | product(Text) | commented_out(Int)
 
 // Adds the lines of one file.
 pub fn Book.add_file(edit self, file: Str, text: Str) {
@@ -177,6 +178,7 @@ pub fn Book.add_file(edit self, file: Str, text: Str) {
     }
 
     line = unicode.words(typed).join(" ")
+    if is_commented_first_line(line) { block = :commented_out(place.line) }
     if line.is_empty() or line.starts_with("#") { continue }
     @add_line(line, place, edit block) catch e { fail Mistake { message: e.message, place } }
   }
@@ -186,6 +188,19 @@ pub fn Book.add_file(edit self, file: Str, text: Str) {
 // the comment or the name before it.
 fn has_line_break(text: Str) -> Bool {
   text.chars.any(char => char is '\u{b}'..='\r' | '\u{85}' | '\u{2028}' | '\u{2029}')
+}
+
+// Whether a line is a block's first, commented out once or more, as in "# # blend Old trial".
+fn is_commented_first_line(line: Str) -> Bool {
+  (signs, rest) = unicode.split_prefix_where(line, char => char is '#' | ' ')
+  (word, _) = rest.cut(' ')
+  signs.has('#') and word is "material" | "blend" | "product"
+}
+
+const outside_rule = "expected scale, limit, material, blend or product"
+
+fn cut_off_by(comment_line: Int) -> BadLine {
+  bad("{outside_rule}, since a block ends at the comment on line {comment_line}")
 }
 
 fn Book.add_line(edit self, line: Str, place: Place, edit block: Block) {
@@ -213,12 +228,14 @@ fn Book.add_line(edit self, line: Str, place: Place, edit block: Block) {
     "blend" => block = :entry(@add_entry(Entry { name: Name(rest), makeup: :formula([]), place }))
     "product" => block = :product(@add_product(Name(rest), place))
     "allows" => {
+      if block is :commented_out(first_line) { fail cut_off_by(first_line) }
       :product(key) = block else fail bad("only a product has 'allows' lines")
       edit product = @products.get(key) else panic("the open product was added")
       add_limit(edit product.limits, read_limit(word, rest, place))
     }
     else => match block {
-      :outside => fail bad("expected scale, limit, material, blend or product")
+      :outside => fail bad(outside_rule)
+      :commented_out(first_line) => fail cut_off_by(first_line)
       :product(_) => fail bad("a product takes only lines like 'allows 0.5% eugenol'")
       :entry(key) => {
         edit entry = @entries.get(key) else panic("the open entry was added")
