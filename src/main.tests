@@ -1173,3 +1173,47 @@ test "other comments end nothing, and a whole block can be commented out" with s
       """
   })
 }
+
+const balm_and_oil = """
+  scale 0.01 g
+  limit 0.5% eugenol
+  product Lip balm
+    allows 0.1% eugenol
+  product Body oil
+    allows 0.3% eugenol
+  material Clove bud
+    contains 72-88% eugenol
+  material Jojoba
+    contains nothing restricted
+  blend Trial
+    0.3 g Clove bud
+    99.7 g Jojoba
+  """
+
+test "a second product or oil doesn't take the place of the first" with scenarios {
+  (option, first, second) =
+    each(("--for", "Lip balm", "Body oil"), ("--more", "Clove bud", "Jojoba"))
+  expect_mistake(
+    balm_and_oil,
+    "--make Trial --batch 10 {option} '{first}' {option} '{second}'",
+    "{option} was given twice (see --help)",
+  )
+}
+
+test "no option that takes a value can be given twice, even with the same value" with scenarios {
+  given = "--make Trial --batch 10 --for Body-oil --strength 50 --in Jojoba --more Jojoba"
+  words = given.words().list()
+  index = 2 * each(0..words.size / 2)
+  again = "{words[index]}{each(" ", "=")}{words[index + 1]}"
+  expect_mistake(
+    balm_and_oil,
+    each("{again} {given}", "{given} {again}"),
+    "{words[index]} was given twice (see --help)",
+  )
+}
+
+test "--every-line has no value to lose, so it can be given twice" with scenarios {
+  blend(trials, "--make Trial --batch 2 --every-line --every-line", run => {
+    expect run.exit_code == 0 and run == run_command("book --make Trial --batch 2 --every-line")
+  })
+}
