@@ -29,6 +29,7 @@ These hold with the carrier on the sheet too, and with `--every-line`. A limit i
 15. A line that isn't marked `raised` or `lowered` weighs exactly what it does without `--every-line`.
 16. Commenting out a block's first line never gives its other lines to another material, blend or
     product.
+17. No value that I give on the command line is silently dropped.
 
 ## Other rules
 - A limit is a percentage of the weight of the whole sheet, with its carrier if it has one.
@@ -64,7 +65,7 @@ These hold with the carrier on the sheet too, and with `--every-line`. A limit i
 - `--every-line` isn't steered either: the heaviest line gives the steps even if that fails the blend.
   If it can't spare them, no other line is lowered, even where the batch has a step for every line.
 - `--strength` is read as `--batch` is, by its value, so `5.0000000` is 5 and `1e1` is 10. It takes no %.
-- If an option is given twice, as in `--make A --make B`, only the last counts.
+- `--every-line` takes no value, so giving it twice is the same as giving it once.
 - A name that's in a formula twice gets two lines on the sheet.
 - A base that's measured in ml needs a density of its own, since volumes don't always add.
 - A limit on a base counts where that base is an ingredient. When it's the blend being made, the limit

@@ -39,6 +39,7 @@ PASS: every limit is kept.
 
 `--batch` is in grams, and has to be a whole number of the scale's steps. `--more` is optional, and
 names any material or blend. Levels are percentages of the batch's weight, and are rounded up.
+It's a mistake to give an option that takes a value more than once, even with the same value.
 
 It exits with 0 if the blend passes, 1 if it doesn't, 2 for a mistake in the book or the command,
 and 3 if the output was lost.
@@ -223,7 +224,7 @@ For every book:
   stock a `1% eugenol` is only tested.
 - The verdict begins with PASS if the blend passes, and otherwise with FAIL.
 - Once its options are accepted, the command exits with 0 only if the blend passes and its report was
-  written. That a bad option is refused is only tested.
+  written. That a bad or repeated option is refused is only tested.
 
 And if Python's sums are right:
 - A blend that has all its data passes exactly when the sheet's weights keep every limit.

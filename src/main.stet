@@ -99,7 +99,7 @@ fn main() -> u8 {
       }
   }
 
-  options = cli.read<Options>("blend") catch e { return cli.report(e) }
+  options = cli.read<Options>("blend", reject_repeats: true) catch e { return cli.report(e) }
   planned = make_plan(options) catch mistake { return report_mistake(mistake) }
 
   io.write_stdout(report.text(planned)) catch e {
