@@ -1217,3 +1217,49 @@ test "--every-line has no value to lose, so it can be given twice" with scenario
     expect run.exit_code == 0 and run == run_command("book --make Trial --batch 2 --every-line")
   })
 }
+
+test "a footnote mark doesn't keep a substance from its limit" with scenarios {
+  book = """
+    scale 0.01 g
+    limit 0.5% eugenol
+    limit 2% geraniol.
+    limit 1% Base 1.5
+    material Clove bud
+      contains 80% eugenol*
+      contains 1% Base 15
+    material Rose abs.
+      contains 1% Eugenol †,
+      contains 20% geraniol**
+    material Jojoba
+      contains nothing restricted
+    blend Trial
+      1 g Clove bud
+      0.5 g Rose abs
+      8.5 g Jojoba
+    """
+  blend(book, "--make Trial --batch 10", run => {
+    expect run.exit_code == 1
+    expect run.stdout == """
+      Trial: 10.00 g, weighed to 0.01 g
+
+        Ingredient   Weigh  Scale reads
+        Clove bud   1.00 g       1.00 g
+        Rose abs.   0.50 g       1.50 g
+        Jojoba      8.50 g      10.00 g
+
+        Restricted    Level  Limit     Used
+        eugenol     8.0500%   0.5%  1610.0%  OVER
+        geraniol.   1.0000%     2%    50.0%
+
+      Declared, but with no limit: Base 15.
+      Limited, but nowhere else in the book: Base 1.5.
+
+      Binds first: eugenol, which comes from
+        Clove bud  8.0000%
+        Rose abs.  0.0500%
+
+      FAIL: over the limit for eugenol.
+
+      """
+  })
+}
