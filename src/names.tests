@@ -191,7 +191,7 @@ test "every kind of space and dash is just a break" {
   expect Name("1{gap}2").key != Name("12").key
 }
 
-test "a name of only spaces and dashes is refused as a missing one is" {
+test "a name of only spaces, dashes and footnote marks is refused as a missing one is" {
   line = each(
     "limit 1%",
     "material m;contains 1%",
@@ -201,11 +201,51 @@ test "a name of only spaces and dashes is refused as a missing one is" {
     "product",
     "product p;allows 1%",
   )
-  gap = each(break_chars())
+  char = each(break_chars() + footnote_marks.char_list())
   _ = book_of(line) catch missing {
-    expect book_of("{line} {gap} -{gap}") fails missing
+    expect book_of("{line} {char} -{char}") fails missing
     return
   }
 
   panic("the name is missing")
+}
+
+// `book_of` would take the keyboard's semicolon for the end of a line, so this has the wide one.
+const footnote_marks = "*†‡.,\u{ff1b}:\u{ff0a}…"
+
+// One of several marks, and what's before it that isn't part of any name.
+data Stroke { way: u8, before: u8 }
+type Run = List<Stroke> where it.size <= 3
+
+fn run_of(marks: Str, run: Run) -> Text {
+  ways = marks.char_list()
+  fillers = unseen + [" ", "\u{a0}", "-"]
+  var text = ""
+  for stroke in run {
+    text.add(fillers[Int(stroke.before) % fillers.size])
+    text.push_char(ways[Int(stroke.way) % ways.size])
+  }
+
+  text
+}
+
+test "footnote marks make another name only if more of the name follows them" (
+  around: [Symbol; 2],
+  inner: Run,
+  endings: [Run; 2],
+  meeting: Meeting,
+) {
+  set_time_limit(120s)
+
+  first = "y{around[0].text}{around[1].text}{run_of(footnote_marks, endings[0])}"
+  second = "y{around[0].text}{run_of(footnote_marks, inner)}{around[1].text}"
+    + run_of(footnote_marks, endings[1])
+  expect is_one_name(first, second, meeting) == (inner.is_empty() or around[1] == :comma)
+}
+
+test "only the seven footnote marks are dropped, and only from the end" {
+  mark = each("*†‡.,;:".char_list())
+  expect Name("a {mark}{mark} ").key == Name("a").key
+  expect Name("{mark}a").key != Name("a").key
+  expect Name("a{each("¹", "§", "!", "?", "+", ")", "'", " by GC")}{mark}").key != Name("a").key
 }
