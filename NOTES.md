@@ -30,6 +30,7 @@ These hold with the carrier on the sheet too, and with `--every-line`. A limit i
 16. Commenting out a block's first line never gives its other lines to another material, blend or
     product.
 17. No value that I give on the command line is silently dropped.
+18. Names that differ only in footnote marks at their end are one name, wherever names meet.
 
 ## Other rules
 - A limit is a percentage of the weight of the whole sheet, with its carrier if it has one.

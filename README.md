@@ -156,12 +156,17 @@ The book is one or more UTF-8 text files, in any order. example/ has one, with m
 - Case doesn't matter in a name, and nor do spaces and dashes of any kind, so `methyleugenol` is
   `Methyl eugenol`. The exception is between two digits, where any run of them is one break:
   `Base 1-2` is `base 1 2`, and isn't `Base 12`. That goes for every name in the book, and for
-  `--make`, `--for`, `--in` and `--more`. A name of only spaces and dashes is a mistake.
+  `--make`, `--for`, `--in` and `--more`. So do the rules below, and the report still spells a name as
+  the book has it.
+- Any run of `*`, `†`, `‡`, `.`, `,`, `;` and `:` at the end of a name doesn't count, with or without
+  spaces, so `eugenol*` is `eugenol`. Elsewhere they do, so `Base 1.5` isn't `Base 15`. A name of only
+  those marks, spaces and dashes is a mistake.
 - Invisible characters don't matter in a name, and nor does the kind of quotation mark, or whether a
   character is wide, raised or lowered. So a name that's pasted with a soft hyphen in it matches the
   one that you typed, and `Δ³–carene` is `Δ3-carene`.
 - **Any other difference in spelling makes another name.** `eugenol methyl ether` doesn't count toward
-  a limit on `methyl eugenol`, nor `α-ionone` toward `alpha-ionone`, and a Cyrillic е isn't an e. Read
+  a limit on `methyl eugenol`, nor `α-ionone` toward `alpha-ionone`, and a Cyrillic е isn't an e. A stray
+  word or a raised digit makes another name too, so `max eugenol` and `eugenol¹` aren't `eugenol`. Read
   the report's lines that begin "Declared, but" and "Limited, but", which show such names.
 - If a `contains` line names a material or a blend, that's traced too. The exception is a bottle of
   one substance that lists itself, as in `material Geraniol` with `contains 97-99% geraniol`. Other

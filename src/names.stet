@@ -13,7 +13,7 @@ pub fn Name.new(typed: Str) -> Name {
   plain = as_read(typed)
   Name {
     text: unicode.words(typed).join(" "),
-    key: unicode.name_key(without_breaks(plain)),
+    key: unicode.name_key(without_footnote(without_breaks(plain))),
     begins_with_dash: unicode.trim(plain).starts_with("-"),
   }
 }
@@ -36,6 +36,11 @@ fn without_breaks(plain: Str) -> Text {
   }
 
   joined
+}
+
+// Suppliers star their allergens. Such marks only go from the end, since Base 1.5 isn't Base 15.
+fn without_footnote(joined: Str) -> Str {
+  unicode.split_suffix_where(joined, char => char is '*' | '†' | '‡' | '.' | ',' | ';' | ':').0
 }
 
 // Drops what a reader wouldn't take for a difference in spelling. Text that's pasted from a

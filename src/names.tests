@@ -176,6 +176,15 @@ test "where its words break makes another name only between two digits" (
 ) {
   set_time_limit(120s)
 
+  if symbols.all(symbol => symbol == :comma) {
+    expect book_of("material {broken(symbols, gaps[0])}") fails Mistake {
+      message: "expected a name",
+      ..,
+    }
+
+    return
+  }
+
   is_same = [0, 1].all(i => {
     gaps[0][i].is_empty() == gaps[1][i].is_empty()
       or not (symbols[i].is_digit and symbols[i + 1].is_digit)
