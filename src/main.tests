@@ -1263,3 +1263,55 @@ test "a footnote mark doesn't keep a substance from its limit" with scenarios {
       """
   })
 }
+
+test "no kind of quotation mark keeps a substance from its limit" with scenarios {
+  book = """
+    scale 0.01 g
+    limit 0.5% Base "Mousse"
+    limit 2% bois d'Inde
+    material Fougere
+      contains 2% Base « Mousse »
+      contains 1% bois d´Inde
+    material Chypre
+      contains 4% Base „Mousse“
+      contains 2% bois d‛Inde
+    material Cuir
+      contains 8% Base \u{2033}Mousse\u{2033}
+      contains 4% bois d`Inde
+    material Ambre
+      contains 16% Base 'Mousse'
+      contains 1% Base Mousse
+    blend Trial
+      1 g Fougere
+      1 g Chypre
+      1 g Cuir
+      1 g Ambre
+    """
+  blend(book, "--make Trial --batch 10", run => {
+    expect run.exit_code == 1
+    expect run.stdout == """
+      Trial: 10.00 g, weighed to 0.01 g
+
+        Ingredient   Weigh  Scale reads
+        Fougere     2.50 g       2.50 g
+        Chypre      2.50 g       5.00 g
+        Cuir        2.50 g       7.50 g
+        Ambre       2.50 g      10.00 g
+
+        Restricted       Level  Limit     Used
+        Base "Mousse"  7.5000%   0.5%  1500.0%  OVER
+        bois d'Inde    1.7500%     2%    87.5%
+
+      Declared, but with no limit: Base Mousse.
+
+      Binds first: Base "Mousse", which comes from
+        Fougere  0.5000%
+        Chypre   1.0000%
+        Cuir     2.0000%
+        Ambre    4.0000%
+
+      FAIL: over the limit for Base "Mousse".
+
+      """
+  })
+}
