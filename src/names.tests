@@ -11,8 +11,7 @@ table Glyph  | ways: Str {
   two        | "2²₂\u{ff12}"
   plus       | "+\u{ff0b}"
   hyphen     | "-\u{2010}\u{2011}\u{2012}\u{2013}\u{2014}\u{2015}\u{2212}\u{207b}\u{fe63}\u{ff0d}"
-  apostrophe | "'\u{2018}\u{2019}\u{2032}\u{2bc}\u{ff07}"
-  quote      | "\"\u{201c}\u{201d}\u{ff02}"
+  quote      | "'\u{2018}\u{2019}\u{2032}\u{2bc}\u{ff07}\"\u{201c}\u{201d}\u{ff02}"
 }
 
 const unseen: List<Text> = [
@@ -50,7 +49,12 @@ test "a substance counts toward a limit just when their names read the same" (
     "scale 1 g;blend a;1 g m;material m;contains 2% {typed(declared, typings[0])};"
       + "limit 1% {typed(limited, typings[1])}"
   )
-  expect Plan(book, Name("a"), 1).assessment.passes() == (declared != limited)
+
+  // Beside a quote, another quote adds no more to a name than a hyphen does.
+  is_same = declared == limited
+    or ((declared[0] == :quote or declared[2] == :quote)
+      and [declared[1], limited[1]].all(glyph => glyph is :quote | :hyphen))
+  expect Plan(book, Name("a"), 1).assessment.passes() == not is_same
 }
 
 test "no invisible character makes a different name, wherever it is" {
@@ -77,18 +81,20 @@ table Symbol   | text: Str | is_digit: Bool {
   comma        | ","       | false
 }
 
-// All that Unicode calls a dash, three more that look like one, and each space that can be in a
-// line.
-fn break_chars() -> List<Char> {
-  var chars: List<Char> = ['\u{2043}', '\u{2d7}', '\u{2796}', '\t']
-  for property in ["Dash", "Zs"] {
-    ranges = unicode.property_ranges(property) else panic("it's a property")
-    for range in ranges.chunks(2) {
-      for code in range[0]..=range[1] { chars.push(Char.of(u32(code)) else panic("it's a Char")) }
-    }
+fn chars_with(property: Str) -> List<Char> {
+  ranges = unicode.property_ranges(property) else panic("it's a property")
+  var chars = List<Char>()
+  for range in ranges.chunks(2) {
+    for code in range[0]..=range[1] { chars.push(Char.of(u32(code)) else panic("it's a Char")) }
   }
 
   chars
+}
+
+// All that Unicode calls a dash, three more that look like one, and each space that can be in a
+// line.
+fn break_chars() -> List<Char> {
+  "\u{2043}\u{2d7}\u{2796}\t".char_list() + chars_with("Dash") + chars_with("Zs")
 }
 
 // The spaces and dashes in one place, as positions in `break_chars`.
@@ -257,4 +263,40 @@ test "only the seven footnote marks are dropped, and only from the end" {
   expect Name("a {mark}{mark} ").key == Name("a").key
   expect Name("{mark}a").key != Name("a").key
   expect Name("a{each("¹", "§", "!", "?", "+", ")", "'", " by GC")}{mark}").key != Name("a").key
+}
+
+// All that Unicode calls a quotation mark, and the kinds that it leaves out.
+fn quote_marks() -> Text {
+  ornaments =
+    "\u{275b}\u{275c}\u{275d}\u{275e}\u{275f}\u{2760}\u{276e}\u{276f}\u{1f676}\u{1f677}\u{1f678}"
+  apostrophes = "\u{2bb}\u{2bc}\u{2bd}\u{2ee}\u{55a}\u{5f3}\u{5f4}\u{7f4}\u{7f5}\u{a78b}\u{a78c}"
+  primes = "\u{2032}\u{2033}\u{2034}\u{2035}\u{2036}\u{2037}\u{2057}\u{2b9}\u{2ba}\u{374}"
+  acutes = "´\u{2ca}\u{2cf}\u{2dd}\u{2f6}\u{384}\u{1ffd}"
+  graves = "`\u{2cb}\u{2ce}\u{2f4}\u{2f5}\u{1fef}\u{ff40}"
+  var marks = ornaments + apostrophes + primes + acutes + graves
+  for char in chars_with("Quotation_Mark") { marks.push_char(char) }
+  marks
+}
+
+test "any run of quotation marks is one mark, which isn't the same as none" (
+  around: [Symbol; 2],
+  runs: [Run; 2],
+  meeting: Meeting,
+) {
+  set_time_limit(120s)
+
+  both = runs.map(run => "y{around[0].text}{run_of(quote_marks(), run)}{around[1].text}")
+  expect is_one_name(both[0], both[1], meeting) == (runs[0].is_empty() == runs[1].is_empty())
+}
+
+test "every kind of quotation mark is the same, anywhere in a name" {
+  mark = each(quote_marks().char_list())
+  expect Name("{mark}e{mark}1{mark} {mark}2{mark}*").key == Name("'e'1'2'").key
+}
+
+test "an acute or a grave is a quotation mark only if it's on no letter" {
+  (accent, accented) = each(("\u{301}", "ó"), ("\u{300}", "ò"), ("\u{30b}", "ő"))
+  expect Name("o{accent}").key == Name(accented).key
+  expect Name(each("o'", "o")).key != Name(accented).key
+  expect Name("{accent}o{each(" ", "\t", "\u{a0}")}{each(unseen)}{accent}").key == Name("'o'").key
 }
