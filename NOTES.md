@@ -30,7 +30,8 @@ These hold with the carrier on the sheet too, and with `--every-line`. A limit i
 16. Commenting out a block's first line never gives its other lines to another material, blend or
     product.
 17. No value that I give on the command line is silently dropped.
-18. Names that differ only in footnote marks at their end are one name, wherever names meet.
+18. Names that differ only in footnote marks at their end or in the kind of quotation mark are one
+    name, wherever names meet.
 
 ## Other rules
 - A limit is a percentage of the weight of the whole sheet, with its carrier if it has one.
@@ -60,6 +61,8 @@ These hold with the carrier on the sheet too, and with `--every-line`. A limit i
   `contains 72-88% - eugenol`. A range needs the keyboard's hyphen and %, so `72–88%` is a mistake.
 - A digit of any script is a digit, and so is a raised one. An invisible character, such as a soft
   hyphen or a zero-width space, isn't a break, even between two digits.
+- Spaces and dashes don't split a run of quotation marks. A combining acute or grave that begins a word
+  is on no letter, so it's such a mark. A footnote mark inside a closing quote isn't at the name's end.
 - Rounding takes every weight down to a step of the scale, and gives the steps left over to the lines
   that lost the most, or the earlier of a tie. It isn't steered to get under a limit, or to give the
   blend's lines exactly their strength between them.

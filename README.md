@@ -161,9 +161,12 @@ The book is one or more UTF-8 text files, in any order. example/ has one, with m
 - Any run of `*`, `†`, `‡`, `.`, `,`, `;` and `:` at the end of a name doesn't count, with or without
   spaces, so `eugenol*` is `eugenol`. Elsewhere they do, so `Base 1.5` isn't `Base 15`. A name of only
   those marks, spaces and dashes is a mistake.
-- Invisible characters don't matter in a name, and nor does the kind of quotation mark, or whether a
-  character is wide, raised or lowered. So a name that's pasted with a soft hyphen in it matches the
-  one that you typed, and `Δ³–carene` is `Δ3-carene`.
+- Every quotation mark, apostrophe and prime is the same mark, single or double, and so is an acute or
+  a grave accent that's typed by itself. A run of them is one mark. So `Base «Mousse»` is
+  `Base 'Mousse'` and `d´Inde` is `d'Inde`, but `Base Mousse` is another name.
+- Invisible characters don't matter in a name, and nor does whether a character is wide, raised or
+  lowered. So a name that's pasted with a soft hyphen in it matches the one that you typed, and
+  `Δ³–carene` is `Δ3-carene`.
 - **Any other difference in spelling makes another name.** `eugenol methyl ether` doesn't count toward
   a limit on `methyl eugenol`, nor `α-ionone` toward `alpha-ionone`, and a Cyrillic е isn't an e. A stray
   word or a raised digit makes another name too, so `max eugenol` and `eugenol¹` aren't `eugenol`. Read

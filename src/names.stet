@@ -13,7 +13,7 @@ pub fn Name.new(typed: Str) -> Name {
   plain = as_read(typed)
   Name {
     text: unicode.words(typed).join(" "),
-    key: unicode.name_key(without_footnote(without_breaks(plain))),
+    key: unicode.name_key(without_footnote(with_quotes_merged(without_breaks(plain)))),
     begins_with_dash: unicode.trim(plain).starts_with("-"),
   }
 }
@@ -38,6 +38,16 @@ fn without_breaks(plain: Str) -> Text {
   joined
 }
 
+// A run of quotation marks is one mark, even if it had breaks in it.
+fn with_quotes_merged(joined: Str) -> Text {
+  var merged = ""
+  for char in joined.chars {
+    if not (char == '\'' and merged.ends_with("'")) { merged.push_char(char) }
+  }
+
+  merged
+}
+
 // Suppliers star their allergens. Such marks only go from the end, since Base 1.5 isn't Base 15.
 fn without_footnote(joined: Str) -> Str {
   unicode.split_suffix_where(joined, char => char is '*' | '†' | '‡' | '.' | ',' | ';' | ':').0
@@ -46,21 +56,41 @@ fn without_footnote(joined: Str) -> Str {
 // Drops what a reader wouldn't take for a difference in spelling. Text that's pasted from a
 // supplier's sheet is full of it, and it mustn't keep a substance from its limit.
 fn as_read(typed: Str) -> Text {
-  var plain = ""
+  var plain = "", is_word_start = true
   for char in unicode.nfkc(typed).chars {
-    if not unicode.is_default_ignorable(char) { plain.push_char(on_keyboard(char)) }
+    if unicode.is_default_ignorable(char) { continue }
+
+    // NFKC writes an accent that was typed by itself as a space with that accent on it.
+    is_lone_accent = is_word_start and char is '\u{300}' | '\u{301}' | '\u{30b}'
+    plain.push_char(
+      if is_lone_accent or is_quote(char) { '\'' } else if is_dash(char) { '-' } else { char }
+    )
+    is_word_start = char.is_space()
   }
 
   plain
 }
 
-fn on_keyboard(char: Char) -> Char {
+table is_quote(char: Char) -> Bool {
+  '\'' or '"' or '\u{2018}'..='\u{201f}' or '\u{2e42}' => true     // straight, curly or low
+  '\u{ab}' or '\u{bb}' or '\u{2039}' or '\u{203a}' => true         // angled
+  '\u{300c}'..='\u{300f}' or '\u{301d}'..='\u{301f}' => true       // East Asian
+  '\u{275b}'..='\u{2760}' or '\u{276e}' or '\u{276f}' => true      // ornaments
+  '\u{1f676}'..='\u{1f678}'           => true                      // sans-serif ornaments
+  '\u{2032}' or '\u{2035}' or '\u{2b9}' or '\u{2ba}' => true       // the primes that NFKC leaves
+  '\u{2bb}'..='\u{2bd}' or '\u{2ee}'  => true                      // apostrophes that are letters
+  '\u{55a}' or '\u{5f3}' or '\u{5f4}' => true                      // Armenian and Hebrew ones
+  '\u{7f4}' or '\u{7f5}' or '\u{a78b}' or '\u{a78c}' => true       // N'Ko ones, and the saltillo
+  '`' or '\u{2cb}' or '\u{2ce}' or '\u{2f4}' or '\u{2f5}' => true  // grave accents
+  '\u{2ca}' or '\u{2cf}' or '\u{2f6}' => true                      // acute accents
+  else                                => false
+}
+
+fn is_dash(char: Char) -> Bool {
   match char {
-    '\u{2018}' | '\u{2019}' | '\u{2032}' | '\u{2bc}' => '\''  // curly, a prime or a letter
-    '\u{201c}' | '\u{201d}' => '"'
-    '\u{2212}' | '\u{2d7}' | '\u{2796}' => '-'  // minus signs
-    '\u{2043}' | '\u{2053}' => '-'              // a hyphen bullet and a swung dash
-    else => if unicode.category(char) is :dash_punctuation { '-' } else { char }
+    '\u{2212}' | '\u{2d7}' | '\u{2796}' => true  // minus signs
+    '\u{2043}' | '\u{2053}' => true              // a hyphen bullet and a swung dash
+    else => unicode.category(char) is :dash_punctuation
   }
 }
 
