@@ -1315,3 +1315,41 @@ test "no kind of quotation mark keeps a substance from its limit" with scenarios
       """
   })
 }
+
+test "Turkish capitals don't keep a substance from its limit" with scenarios {
+  book = """
+    scale 0.01 g
+    limit 0.01% metil öjenol
+    limit 2% geraniol
+    limit 20% gül yağı
+    material GÜL YAĞI
+      contains 2% METİL ÖJENOL
+      contains 15% GERANİOL
+    material Jojoba
+      contains nothing restricted
+    blend Trial
+      1 g Gül yağı
+      9 g Jojoba
+    """
+  blend(book, "--make Trial --batch 10", run => {
+    expect run.exit_code == 1
+    expect run.stdout == """
+      Trial: 10.00 g, weighed to 0.01 g
+
+        Ingredient   Weigh  Scale reads
+        GÜL YAĞI    1.00 g       1.00 g
+        Jojoba      9.00 g      10.00 g
+
+        Restricted       Level  Limit     Used
+        metil öjenol   0.2000%  0.01%  2000.0%  OVER
+        geraniol       1.5000%     2%    75.0%
+        gül yağı      10.0000%    20%    50.0%
+
+      Binds first: metil öjenol, which comes from
+        GÜL YAĞI  0.2000%
+
+      FAIL: over the limit for metil öjenol.
+
+      """
+  })
+}
