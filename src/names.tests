@@ -300,3 +300,42 @@ test "an acute or a grave is a quotation mark only if it's on no letter" {
   expect Name(each("o'", "o")).key != Name(accented).key
   expect Name("{accent}o{each(" ", "\t", "\u{a0}")}{each(unseen)}{accent}").key == Name("'o'").key
 }
+
+// The last two have the dot apart, as some programs write İ and its lower case.
+const ways_of_i: List<Text> = ["I", "i", "\u{130}", "\u{131}", "I\u{307}", "i\u{307}"]
+
+table Accent | mark: Str {
+  bare       | ""
+  acute      | "\u{301}"
+  circumflex | "\u{302}"
+  diaeresis  | "\u{308}"
+  dot_below  | "\u{323}"
+}
+
+test "every i is one letter, and any other accent on it counts" (
+  typings: [Typing; 2],
+  accent: Accent,
+  meeting: Meeting,
+) {
+  set_time_limit(120s)
+
+  accents = [accent, each(Accent.all)]
+  both = [0, 1].map(i => {
+    letter = ways_of_i[Int(typings[i].way) % ways_of_i.size]
+    "y{letter}{unseen[Int(typings[i].after) % unseen.size]}{accents[i].mark}l"
+  })
+
+  expect is_one_name(unicode.nfc(both[0]), both[1], meeting) == (accents[0] == accents[1])
+}
+
+test "a name is the same in capitals, whatever its letters" {
+  for letter in chars_with("Cased_Letter") {
+    expect Name(unicode.upper("{letter}")).key == Name("{letter}").key
+    expect Name(unicode.lower("{letter}")).key == Name("{letter}").key
+  }
+}
+
+test "a dot or another accent still counts on any other letter" {
+  (accented, plain) = each(("ż", "z"), ("Ė", "E"), ("ğ", "g"), ("Ş", "S"), ("ö", "o"), ("Ü", "U"))
+  expect Name("i{accented}").key != Name("i{plain}").key
+}
