@@ -30,8 +30,8 @@ These hold with the carrier on the sheet too, and with `--every-line`. A limit i
 16. Commenting out a block's first line never gives its other lines to another material, blend or
     product.
 17. No value that I give on the command line is silently dropped.
-18. Names that differ only in footnote marks at their end or in the kind of quotation mark are one
-    name, wherever names meet.
+18. Names that differ only in footnote marks at their end, in the kind of quotation mark or how many
+    are in a run, or between I, i, İ and ı are one name, wherever names meet.
 
 ## Other rules
 - A limit is a percentage of the weight of the whole sheet, with its carrier if it has one.

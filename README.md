@@ -164,6 +164,7 @@ The book is one or more UTF-8 text files, in any order. example/ has one, with m
 - Every quotation mark, apostrophe and prime is the same mark, single or double, and so is an acute or
   a grave accent that's typed by itself. A run of them is one mark. So `Base «Mousse»` is
   `Base 'Mousse'` and `d´Inde` is `d'Inde`, but `Base Mousse` is another name.
+- I, i, İ and ı are one letter, so `GÜL YAĞI` is `gül yağı`. Other accents still count.
 - Invisible characters don't matter in a name, and nor does whether a character is wide, raised or
   lowered. So a name that's pasted with a soft hyphen in it matches the one that you typed, and
   `Δ³–carene` is `Δ3-carene`.
@@ -274,5 +275,6 @@ Generated ranges have to count at their top or be refused, and generated names w
 have to be described. Generated names with invisible characters, and with other forms of letters,
 dashes and quotes, have to share a limit just when they read the same. Generated names with any spaces
 and dashes have to match wherever names meet, unless just one has a break between two digits.
+So do those with any footnote marks at the end, any run of quotation marks or any kind of i.
 test/large.sh runs a book of 3,000 materials, with and without `--every-line`, one nested 50,000 deep,
 and a search for the strongest that tries every tenth on 100 lines and 200 limits.

@@ -11,9 +11,10 @@ pub Name is Equal
 
 pub fn Name.new(typed: Str) -> Name {
   plain = as_read(typed)
+  joined = with_quotes_merged(without_breaks(plain))
   Name {
     text: unicode.words(typed).join(" "),
-    key: unicode.name_key(without_footnote(with_quotes_merged(without_breaks(plain)))),
+    key: unicode.name_key(with_one_i(without_footnote(joined))),
     begins_with_dash: unicode.trim(plain).starts_with("-"),
   }
 }
@@ -51,6 +52,20 @@ fn with_quotes_merged(joined: Str) -> Text {
 // Suppliers star their allergens. Such marks only go from the end, since Base 1.5 isn't Base 15.
 fn without_footnote(joined: Str) -> Str {
   unicode.split_suffix_where(joined, char => char is '*' | '†' | '‡' | '.' | ',' | ';' | ':').0
+}
+
+const dot_above: Char = '\u{307}'
+
+// Turkish pairs İ with i and I with a dotless i, which `name_key` keeps apart. So no dot on an i
+// counts, though its other accents do.
+fn with_one_i(joined: Str) -> Text {
+  var same = "", is_on_i = false
+  for char in unicode.nfd(joined).replace("\u{131}", "i").chars {
+    if unicode.category(char) is not :nonspacing_mark { is_on_i = char is 'I' | 'i' }
+    if not (is_on_i and char == dot_above) { same.push_char(char) }
+  }
+
+  same
 }
 
 // Drops what a reader wouldn't take for a difference in spelling. Text that's pasted from a
