@@ -275,6 +275,7 @@ Generated ranges have to count at their top or be refused, and generated names w
 have to be described. Generated names with invisible characters, and with other forms of letters,
 dashes and quotes, have to share a limit just when they read the same. Generated names with any spaces
 and dashes have to match wherever names meet, unless just one has a break between two digits.
-So do those with any footnote marks at the end, any run of quotation marks or any kind of i.
+Those that differ only in footnote marks at the end, in a run of quotation marks or in the kind of i have
+to match there too.
 test/large.sh runs a book of 3,000 materials, with and without `--every-line`, one nested 50,000 deep,
 and a search for the strongest that tries every tenth on 100 lines and 200 limits.
