@@ -40,9 +40,10 @@ PASS: every limit is kept.
 `--batch` is in grams, and has to be a whole number of the scale's steps. `--more` is optional, and
 names any material or blend. Levels are percentages of the batch's weight, and are rounded up.
 It's a mistake to give an option that takes a value more than once, even with the same value.
+`--every-line` takes none, so it can be given twice.
 
 It exits with 0 if the blend passes, 1 if it doesn't, 2 for a mistake in the book or the command,
-and 3 if the output was lost.
+3 if the output was lost, and 101 if its Python is killed.
 
 The paragraph after the levels says what wasn't checked. It doesn't change the verdict, and a line
 with nothing to say is left out.
@@ -52,7 +53,7 @@ with nothing to say is left out.
 | `Declared, but with no limit: …` | Every name without a limit on a `contains` line that the sheet or the chosen oil reaches, even one that the book describes. |
 | `Limited, but nowhere else in the book: …` | The limits that match no material, blend or `contains` line. |
 | `Declared, but not traced through your bottle: …` | The bottles that list themselves and something else, and that such a line of another material names. |
-| `Citrus base is limited to 1.5% of a blend that uses it.` | The limit on the blend that's being made. Without `--for` or `--strength` it doesn't apply, so that you can mix your bases. |
+| `Citrus base is limited to 1.5% of a blend that uses it.` | The limit on the blend that's being made. Without `--for` or `--strength` it doesn't apply, so that you can mix your bases. The room for more of that blend still goes by it. |
 | `Not checked for: …` | The book's products, if there's no `--for`. |
 
 ## Products and strengths
@@ -125,8 +126,8 @@ too much of it instead, add `--every-line`, which goes with any of the other opt
 - A base is still weighed as one line, so nothing inside it is raised.
 - The whole report goes by these weights, so **a raised line can fail a blend** that passes without the
   option. The sheet above does, with too much methyl eugenol from the rose.
-- If the heaviest line can't give all the steps and keep one, the batch is too small. That's a mistake,
-  so it exits with 2 and prints no sheet.
+- If the heaviest line can't give all the steps and keep one, the batch is too small, even if other
+  lines could spare them. That's a mistake, so it exits with 2 and prints no sheet.
 - The strongest is that of the same command, with `--every-line`. A strength for which the batch is too
   small doesn't count.
 
@@ -167,7 +168,8 @@ The book is one or more UTF-8 text files, in any order. example/ has one, with m
 - I, i, İ and ı are one letter, so `GÜL YAĞI` is `gül yağı`. Other accents still count.
 - Invisible characters don't matter in a name, and nor does whether a character is wide, raised or
   lowered. So a name that's pasted with a soft hyphen in it matches the one that you typed, and
-  `Δ³–carene` is `Δ3-carene`.
+  `Δ³–carene` is `Δ3-carene`. The exception is a direction mark, such as U+200E. A line that has one is
+  refused, unless it's a comment.
 - **Any other difference in spelling makes another name.** `eugenol methyl ether` doesn't count toward
   a limit on `methyl eugenol`, nor `α-ionone` toward `alpha-ionone`, and a Cyrillic е isn't an e. A stray
   word or a raised digit makes another name too, so `max eugenol` and `eugenol¹` aren't `eugenol`. Read
@@ -177,6 +179,10 @@ The book is one or more UTF-8 text files, in any order. example/ has one, with m
   suppliers' geraniol is then just the substance, without that bottle's impurities or missing data,
   and the report says so if the bottle has other lines. To have a natural such as oakmoss traced in
   other suppliers' mixtures, don't have it list itself.
+- **A supplier's name is traced through your own blend of that name.** So if you call your dilution
+  Oakmoss, what's in a supplier's oakmoss is understated, with no warning.
+- If a supplier lists both a natural that you describe and the total of a substance in it, both count.
+- A material whose ranges' bottoms add up to more than 100% is refused.
 - A percentage can have nine decimal places, and any other number six.
 - On a `contains` line, a hyphen straight after the first percentage always begins the top of a
   range, with or without spaces. So `72% - 88%` and `72%-88%` mean exactly what `72-88%` means. If no
