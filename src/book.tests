@@ -1,4 +1,4 @@
-import ./helpers { book_of }
+import ./helpers { book_of, file_text }
 
 const sample = """
   # The shop's book
@@ -43,7 +43,7 @@ test "every kind of line is read" {
 // Returns whether the book is refused at its last line, with these words in the message.
 fn is_refused(text: Str, words: Str) -> Bool {
   _ = book_of(text) catch e {
-    return e.place == at(text.count(";") + 1) and e.message.contains(words)
+    return e.place == at(file_text(text).count("\n") + 1) and e.message.contains(words)
   }
 
   false
@@ -53,10 +53,10 @@ test "a malformed line is refused" {
   expect is_refused(each("scale 0 g", "scale 1", "scale 1 mg", "scale 1 g or so"), "scale 0.01 g")
   expect is_refused(each("limit 1%", "limit 1 g a", "limit 1-2% a", "limit 101% a"), "limit 0.5%")
   expect is_refused(each("material", "blend"), "expected a name")
-  expect is_refused("material a;density " + each("0 g/ml", "1", "0,9 g/ml"), "0.95 g/ml")
-  expect is_refused("material a;contains " + each("", "b", "2-1% b", "1%", "1 g b"), "72-88%")
-  expect is_refused("blend a;" + each("0 g b", "-1 g b", "1 oz b", "1 g", "1 000 g b"), "2.5 g")
-  expect is_refused("material a;contains 1% b # by GC", "a line of its own")
+  expect is_refused("material a|density " + each("0 g/ml", "1", "0,9 g/ml"), "0.95 g/ml")
+  expect is_refused("material a|contains " + each("", "b", "2-1% b", "1%", "1 g b"), "72-88%")
+  expect is_refused("blend a|" + each("0 g b", "-1 g b", "1 oz b", "1 g", "1 000 g b"), "2.5 g")
+  expect is_refused("material a|contains 1% b # by GC", "a line of its own")
   expect is_refused("material a\u{1b}[2J", "control character")
 }
 
@@ -65,36 +65,36 @@ test "a hyphen after a percentage needs a top, and only one" {
     each("1% -b", "1% - b", "1%- % b", "1% - 2%", "1% - 2 b 3% c", "1% - <2% b"),
     each("<1% - 2% b", "1-2% - 3% b", "1% - 2% - 3% b", "1-2% - b", "1% - 2% - b"),
   )
-  expect is_refused("material a;contains {text}", "72-88%")
+  expect is_refused("material a|contains {text}", "72-88%")
 }
 
 test "other stray words stay in the name" {
   name = each("to 88 b", "b - by GC", "to 88 percent b")
-  book = book_of("material a;contains 72% {name}")
+  book = book_of("material a|contains 72% {name}")
   book.check_names()
   expect book.entries["a"].makeup is :composition([only]) and only.name == Name(name)
 }
 
 test "a line in the wrong place is refused" {
-  expect is_refused(each("1 g a", "blend a;limit 1% b;1 g b"), "expected scale")
-  expect is_refused("material a;1 g b", "expected density")
-  expect is_refused("blend a;contains 1% b", "a is a blend")
+  expect is_refused(each("1 g a", "blend a|limit 1% b|1 g b"), "expected scale")
+  expect is_refused("material a|1 g b", "expected density")
+  expect is_refused("blend a|contains 1% b", "a is a blend")
 }
 
 test "nothing may be said twice, or contradicted" {
-  expect is_refused("scale 1 g;scale 1 g", "twice")
-  expect is_refused("limit 1% a;limit 2% A", "already has a limit")
-  expect is_refused("material a;blend A", "already described, at book:1")
-  expect is_refused("blend a;density 1 g/ml;density 1 g/ml", "already has a density")
-  expect is_refused("material a;contains 1% b;contains 2% B", "twice")
-  expect is_refused("material a;contains 1% b;contains nothing restricted", "only 'contains'")
-  expect is_refused("material a;contains nothing restricted;contains 1% b", "only 'contains'")
+  expect is_refused("scale 1 g|scale 1 g", "twice")
+  expect is_refused("limit 1% a|limit 2% A", "already has a limit")
+  expect is_refused("material a|blend A", "already described, at book:1")
+  expect is_refused("blend a|density 1 g/ml|density 1 g/ml", "already has a density")
+  expect is_refused("material a|contains 1% b|contains 2% B", "twice")
+  expect is_refused("material a|contains 1% b|contains nothing restricted", "only 'contains'")
+  expect is_refused("material a|contains nothing restricted|contains 1% b", "only 'contains'")
 }
 
 test "the tops of a material's ranges may pass 100%, but not the bottoms" {
-  _ = book_of("material a;contains 50-70% b;contains 50-70% c")
+  _ = book_of("material a|contains 50-70% b|contains 50-70% c")
   range = each("50.1-70%", "50.1% - 70%")
-  expect is_refused("material a;contains 50-70% b;contains {range} c", "more than 100%")
+  expect is_refused("material a|contains 50-70% b|contains {range} c", "more than 100%")
 }
 
 test "a line can't hide behind a break that isn't LF" {
@@ -102,16 +102,16 @@ test "a line can't hide behind a break that isn't LF" {
   (first, hidden) = each(
     ("# my limits", "limit 1% x"),
     ("limit 1% x", "material a"),
-    ("material a;contains 1% x", "density 1 g/ml"),
+    ("material a|contains 1% x", "density 1 g/ml"),
   )
   expect is_refused("{first}{line_break}{hidden}", "LF or CR LF")
 
   // At either end of a line, it hides nothing.
-  expect book_of("{line_break}limit 1% x{line_break}{line_break};{line_break}").limits.has("x")
+  expect book_of("{line_break}limit 1% x{line_break}{line_break}|{line_break}").limits.has("x")
 }
 
 test "an entry doesn't carry on into the next file" {
-  var book = book_of("blend a;1 g b")
+  var book = book_of("blend a|1 g b")
   expect book.add_file("next", "1 g c") fails Mistake { .. }
 }
 
@@ -126,16 +126,16 @@ test "a damaged book is read or refused" (position: u16, new_byte: u8?) {
 }
 
 test "a product has its own limits, and may share a name with a material or a blend" {
-  book = book_of("limit 1% x;{each("material", "blend")} a;product A;allows 2% X;product b")
+  book = book_of("limit 1% x|{each("material", "blend")} a|product A|allows 2% X|product b")
   expect book.limits.values() == [Limit { name: Name("x"), most: 1, place: at(1) }]
   expect book.products.values().map(product => (product.name.text, product.limits.values()))
     == [("A", [Limit { name: Name("X"), most: 2, place: at(4) }]), ("b", [])]
 }
 
 test "a product takes only allows lines, which belong nowhere else" {
-  expect is_refused("product p;" + each("contains 1% x", "density 1 g/ml", "1 g a"), "takes only")
-  before = each("", "product p;") + each("material a", "blend a", "limit 1% y", "scale 1 g")
-  expect is_refused("{before};allows 1% x", "only a product")
+  expect is_refused("product p|" + each("contains 1% x", "density 1 g/ml", "1 g a"), "takes only")
+  before = each("", "product p|") + each("material a", "blend a", "limit 1% y", "scale 1 g")
+  expect is_refused("{before}|allows 1% x", "only a product")
 
   var book = book_of("product p")
   expect book.add_file("next", "allows 1% x") fails Mistake { .. }
@@ -144,15 +144,15 @@ test "a product takes only allows lines, which belong nowhere else" {
 test "a malformed or repeated product or allows line is refused" {
   expect is_refused(each("product", "product -"), "expected a name")
   text = each("", "1%", "1% -", "1 g a", "1-2% a", "<1% a", "101% a", "0.0000000001% a")
-  expect is_refused("product p;allows {text}", "allows 0.5%")
-  expect is_refused("product Body oil;product body-OIL", "already a product, at book:1")
-  expect is_refused("product p;allows 1% a b;allows 2% AB", "already has a limit")
+  expect is_refused("product p|allows {text}", "allows 0.5%")
+  expect is_refused("product Body oil|product body-OIL", "already a product, at book:1")
+  expect is_refused("product p|allows 1% a b|allows 2% AB", "already has a limit")
 }
 
 test "a name with a % on an allows line needs a material or a blend, and a product won't do" {
-  start = "product p;product q;allows 0.5% "
-  book_of(start + "1% x;material 1% x").check_names()
-  book = book_of(start + each("1% x", "1% x;product 1% x", "- 1% x;material 1% x"))
+  start = "product p|product q|allows 0.5% "
+  book_of(start + "1% x|material 1% x").check_names()
+  book = book_of(start + each("1% x", "1% x|product 1% x", "- 1% x|material 1% x"))
   expect book.check_names() fails Mistake { place: some(Place { line: 3, .. }), .. }
 }
 
@@ -211,7 +211,7 @@ test "a line stays in the block that it was written for, or is refused" (section
 }
 
 test "a comment of just a block's first word ends a block, and any block may follow it" {
-  start = "blend a;1 g b;# {each(Kind.all).name}"
-  expect is_refused("{start};1 g c", "comment on line 3")
-  _ = book_of("{start};{each("scale 1 g", "limit 1% x", "material c", "blend c", "product c")}")
+  start = "blend a|1 g b|# {each(Kind.all).name}"
+  expect is_refused("{start}|1 g c", "comment on line 3")
+  _ = book_of("{start}|{each("scale 1 g", "limit 1% x", "material c", "blend c", "product c")}")
 }

@@ -5,10 +5,14 @@ import ./names as naming { Name }
 import ./plan { Plan }
 import ./quantities { read_amount }
 
-// Reads a book of one file, whose lines may be separated by semicolons.
+// Returns the text of a file. A test may write a bar for a line break, since a bar means nothing in
+// a book.
+pub fn file_text(text: Str) -> Text { text.replace("|", "\n") }
+
+// Reads a book of one file.
 pub fn book_of(text: Str) -> Book {
   var read = Book.new()
-  read.add_file("book", text.replace(";", "\n"))
+  read.add_file("book", file_text(text))
   read
 }
 

@@ -1,11 +1,11 @@
 // These tests run the real main on a simulated machine.
 import server/scenarios { CommandResult, run_command }
-import ./helpers { plan_of }
+import ./helpers { file_text, plan_of }
 import ./model { Draft, Fit, Pick, Shop, described_count, made, names }
 
-// Runs the command on a book, whose lines may be separated by semicolons.
+// Runs the command on a book of one file.
 fn blend(text: Str, arguments: Str, check: fn(CommandResult)) {
-  scenarios.run(main, autostart: false, files: [("book", text.replace(";", "\n"))], () => {
+  scenarios.run(main, autostart: false, files: [("book", file_text(text))], () => {
     check(run_command("book {arguments}"))
   })
 }
@@ -54,7 +54,7 @@ test "a blend that passes exits with 0, and its levels are rounded up" with scen
 }
 
 test "a blend that fails exits with 1, and gives every reason" with scenarios {
-  blend(spice + ";1 g attar;material Attar;limit 0% clove", "--make spice --batch 43", run => {
+  blend(spice + "|1 g attar|material Attar|limit 0% clove", "--make spice --batch 43", run => {
     expect run.exit_code == 1 and not run.stdout.contains("PASS")
     expect run.stdout.contains("  eugenol     0.5117%   0.5%  102.4%  OVER\n")
     expect run.stdout.contains("  clove       0.5814%     0%  banned  OVER\n")
@@ -67,7 +67,7 @@ test "a blend that fails exits with 1, and gives every reason" with scenarios {
 }
 
 test "the limit that binds first is shown with the lines that it comes from" with scenarios {
-  book = spice + ";2 g base;blend Base;1 g clove;9 g musk;limit 10% musk"
+  book = spice + "|2 g base|blend Base|1 g clove|9 g musk|limit 10% musk"
   blend(book, "--make spice --batch 100", run => {
     expect run.stdout.contains(
       "\nBinds first: eugenol, which comes from\n  Clove  0.4400%\n  Base   0.0880%\n\n"
@@ -90,22 +90,22 @@ table Addition | arguments: Str             | exit_code: u8 | answer: Str {
 
 test "the room for an oil is printed, and doesn't change the exit code" with scenarios {
   case = each(Addition.all)
-  blend(spice + ";material Attar", "--make spice {case.arguments}", run => {
+  blend(spice + "|material Attar", "--make spice {case.arguments}", run => {
     expect run.exit_code == case.exit_code
     expect run.stdout.contains("\nRoom for more {case.answer}\n")
   })
 }
 
 test "all that an oil lacks data for is named" with scenarios {
-  book = spice + ";material Attar;material Amber;blend Souk;1 g attar;1 g amber"
+  book = spice + "|material Attar|material Amber|blend Souk|1 g attar|1 g amber"
   blend(book, "--make spice --batch 100 --more souk", run => {
     expect run.stdout.contains("Souk: none, since there's no composition data for Attar; Amber.\n")
   })
 }
 
 test "a misspelled limit is shown from both sides" with scenarios {
-  book = spice.replace("0.5% eugenol", "0.5% eugenl") + ";material Lime;contains 60% limonene"
-  blend(book + ";limit 50% musk", "--make spice --batch 1 --more lime", run => {
+  book = spice.replace("0.5% eugenol", "0.5% eugenl") + "|material Lime|contains 60% limonene"
+  blend(book + "|limit 50% musk", "--make spice --batch 1 --more lime", run => {
     expect run.stdout.contains("""
       Nothing that has a limit was found.
 
@@ -150,7 +150,7 @@ test "a mistake is reported, and no sheet is printed" with scenarios {
     0 => expect_mistake(spice, "gone --make spice --batch 1", "gone: no such file or folder")
     1 => expect_mistake(spice, "--make rose --batch 1", "no material or blend is called rose")
     2 => expect_mistake(
-      spice + ";1 ml musk",
+      spice + "|1 ml musk",
       "--make spice --batch 1",
       "book:14: Musk is in ml, but has no density",
     )
@@ -171,7 +171,7 @@ test "a mistake is reported, and no sheet is printed" with scenarios {
 test "a line that begins with an unknown word is told of products too" with scenarios {
   (book, message) = each(
     ("prodcut Body oil", "book:1: expected"),
-    ("material Cedar;prodcut Body oil", "book:2: expected density, contains,"),
+    ("material Cedar|prodcut Body oil", "book:2: expected density, contains,"),
   )
   expect_mistake(book, "--make a --batch 1", "{message} scale, limit, material, blend or product")
 }
@@ -301,7 +301,7 @@ test "a file of limits whose lines end with CR isn't skipped as one comment" wit
 test "a bad range or a stray percentage stops the run at its line" with scenarios {
   (book, line) = each(
     (carnation.replace("72-88%", each("72% to 88%", "88% - 72%", "72% - 88")), 5),
-    (carnation + ";material Unused;contains 5% citral, 80% eugenol", 19),
+    (carnation + "|material Unused|contains 5% citral, 80% eugenol", 19),
     (carnation.replace("0.5%", "0.5% - 1%"), 2),
   )
   blend(book, "--make Light --batch 30", run => {
@@ -339,30 +339,30 @@ test "a name with a % has to be described, in any place, and no other name does"
   start = if words[0] == :hyphen and use != :limit { "alpha " } else { "" }
   name = start + words.map(word => word.text).join(" ")
   line = match use {
-    :limit => "material A;contains nothing restricted;limit 5% {name}"
-    :contains => "material A;contains 1% x;contains 5% {name}"
-    :contains_unreached => "material B;contains 1% x;contains 5% {name};material A;contains 1% x"
+    :limit => "material A|contains nothing restricted|limit 5% {name}"
+    :contains => "material A|contains 1% x|contains 5% {name}"
+    :contains_unreached => "material B|contains 1% x|contains 5% {name}|material A|contains 1% x"
   }
 
   // To be an ingredient is not to be described.
   is_described = each(false, true)
   entry = if not is_described {
-    "blend Other;1 g {name}"
+    "blend Other|1 g {name}"
   } else if is_blend {
-    "blend {name.upper_ascii()};1 g Oil"
+    "blend {name.upper_ascii()}|1 g Oil"
   } else {
-    "material {name.upper_ascii()};contains nothing restricted"
+    "material {name.upper_ascii()}|contains nothing restricted"
   }
 
-  rest = "scale 1 g;limit 9% x;material Oil;contains nothing restricted;blend Mix;1 g A"
+  rest = "scale 1 g|limit 9% x|material Oil|contains nothing restricted|blend Mix|1 g A"
   (first, second, place) = match described {
-    :earlier_file => ("{rest};{entry}", line, "second:3")
-    :earlier_line => ("{entry};{line}", rest, "first:5")
-    :later_line => (rest, "{line};{entry}", "second:3")
-    :later_file => (line, "{entry};{rest}", "first:3")
+    :earlier_file => ("{rest}|{entry}", line, "second:3")
+    :earlier_line => ("{entry}|{line}", rest, "first:5")
+    :later_line => (rest, "{line}|{entry}", "second:3")
+    :later_file => (line, "{entry}|{rest}", "first:3")
   }
 
-  texts = [first, second].map(text => text.replace(";", "\n"))
+  texts = [first, second].map(text => file_text(text))
   scenarios.run(main, autostart: false, files: [("first", texts[0]), ("second", texts[1])], () => {
     run = run_command("first second --make Mix --batch 1")
     if use == :limit and words.all(word => word == :hyphen) {
@@ -477,8 +477,8 @@ test "a name's breaks don't matter anywhere, and it's printed as the book has it
 
 test "Base 1-2 is base 1 2, and isn't Base 12" with scenarios {
   book = carnation
-    + ";blend Base 1-2;1 g Clove bud;9 g Jojoba;blend Base 12;1 g Clove bud;"
-    + "99 g Jojoba;blend Trial;0.2 g base 1 2;1 g Base12;8.8 g Jojoba"
+    + "|blend Base 1-2|1 g Clove bud|9 g Jojoba|blend Base 12|1 g Clove bud|"
+    + "99 g Jojoba|blend Trial|0.2 g base 1 2|1 g Base12|8.8 g Jojoba"
   blend(book, "--make Trial --batch 10", run => {
     expect run.exit_code == 0
     expect run.stdout.contains("which comes from\n  Base 1-2  0.1760%\n  Base 12   0.0880%\n\n")
@@ -487,7 +487,7 @@ test "Base 1-2 is base 1 2, and isn't Base 12" with scenarios {
 
 test "a repeat with other breaks, or a dash before a supplier's name, is refused" with scenarios {
   (book, line) =
-    each((rosy + ";limit 1% Methyl-eugenol", 10), (rosy.replace("0.8-2%", "0.8% \u{2010} 2"), 4))
+    each((rosy + "|limit 1% Methyl-eugenol", 10), (rosy.replace("0.8-2%", "0.8% \u{2010} 2"), 4))
   blend(book, "--make Rosy --batch 10", run => {
     expect run.exit_code == 2 and run.stdout == ""
     expect run.stderr.starts_with("blend: book:{line}: ")
@@ -496,7 +496,7 @@ test "a repeat with other breaks, or a dash before a supplier's name, is refused
 
 test "a range on a limit isn't taken for a limit on a dilution in stock" with scenarios {
   range = "0.5% {each("- ", "-", "– ")}{each("1%", "1 %", "1\u{ff05}")}"
-  book = carnation.replace("0.5%", range) + ";material 1% eugenol;contains 1% eugenol"
+  book = carnation.replace("0.5%", range) + "|material 1% eugenol|contains 1% eugenol"
   blend(book, "--make Carnation --batch 30", run => {
     expect run.exit_code == 2 and run.stdout == "" and run.stderr.starts_with("blend: book:2: ")
   })
@@ -506,7 +506,7 @@ test "any other dash before a limit's name is just a break" with scenarios {
   name = each("eugenol", "2-phenylethanol 10%")
   book = carnation.replace("5% eugenol", "5% - {name}").replace("88% eugenol", "88% {name}")
   blend(
-    book + ";material {name};contains nothing restricted",
+    book + "|material {name}|contains nothing restricted",
     "--make Carnation --batch 30",
     run => {
       expect run.exit_code == 1 and run.stdout.contains("  3.1376%   0.5%  627.6%  OVER\n")
@@ -516,8 +516,8 @@ test "any other dash before a limit's name is just a break" with scenarios {
 
 test "a declared synonym is named even if it's in stock" with scenarios {
   book = rosy.replace("methyleugenol", "eugenol methyl ether")
-    + ";material Eugenol methyl ether;contains nothing restricted"
-    + ";material Basil;contains <0.1% methyl eugenol"
+    + "|material Eugenol methyl ether|contains nothing restricted"
+    + "|material Basil|contains <0.1% methyl eugenol"
   blend(book, "--make Rosy --batch 10", run => {
     expect run.exit_code == 0
     expect run.stdout.ends_with("""
@@ -612,9 +612,9 @@ test "a limit on the blend that's being made is given, and doesn't apply" with s
 
 test "all that wasn't checked is in one paragraph, in a blend that fails too" with scenarios {
   book = fern
-      .replace("99% geraniol", "99% geraniol;contains <1% nerol")
-      .replace("10% geraniol", "60% geraniol;contains 5% JO-JOBA;contains 1% vanillin")
-    + ";limit 0% fern;limit 1% coumarin"
+      .replace("99% geraniol", "99% geraniol|contains <1% nerol")
+      .replace("10% geraniol", "60% geraniol|contains 5% JO-JOBA|contains 1% vanillin")
+    + "|limit 0% fern|limit 1% coumarin"
   blend(book, "--make fern --batch 10", run => {
     expect run.exit_code == 1
     expect run.stdout.contains("""
@@ -702,14 +702,14 @@ test "the products are named as not checked, last, unless one is chosen" with sc
     ("--for lipbalm", "Limited, but nowhere else in the book: Body oil."),
   )
   book =
-    stock + products + "allows 1% Body oil;{if option == "" { "limit 100% woods" } else { "" }}"
+    stock + products + "allows 1% Body oil|{if option == "" { "limit 100% woods" } else { "" }}"
   blend(book, "--make Woods --batch 8 {option}", run => {
     expect run.stdout.contains("\n\nDeclared, but with no limit: geraniol.\n{notes}\n\n")
   })
 }
 
 const unlimited =
-  "scale 1 g;material m;contains 1% x;blend a;1 g m;product Bare;product Soap;allows 1% x"
+  "scale 1 g|material m|contains 1% x|blend a|1 g m|product Bare|product Soap|allows 1% x"
 
 test "a book may do without limit lines" with scenarios {
   blend(unlimited, "--make a --batch 1 --for soap", run => { expect run.exit_code == 0 })
@@ -992,7 +992,7 @@ test "--every-line changes nothing if each line has a step, whatever a base has"
 test "the carrier's line may give the steps, with every other option" with scenarios {
   arguments = "--make Spice --batch 10 --for 'Body oil' --strength 10 --in Jojoba"
     + " --more 'Clove bud' --every-line"
-  blend(trials + "product Body oil;allows 2% eugenol", arguments, run => {
+  blend(trials + "product Body oil|allows 2% eugenol", arguments, run => {
     expect run.exit_code == 0
     expect run.stdout == """
       Spice at 10% in Jojoba, for Body oil: 10.00 g, weighed to 0.01 g

@@ -3,6 +3,16 @@ import ./dilution { Dilution }
 import ./helpers { book_of }
 import ./plan { Plan }
 
+fn chars_with(property: Str) -> List<Char> {
+  ranges = unicode.property_ranges(property) else panic("it's a property")
+  var chars = List<Char>()
+  for range in ranges.chunks(2) {
+    for code in range[0]..=range[1] { chars.push(Char.of(u32(code)) else panic("it's a Char")) }
+  }
+
+  chars
+}
+
 // Each character in a row is a way to type the same thing, and no two rows are the same thing.
 table Glyph  | ways: Str {
   e          | "eE\u{ff45}"
@@ -46,7 +56,7 @@ test "a substance counts toward a limit just when their names read the same" (
 
   limited = [declared[0], each(Glyph.all), declared[2]]
   book = book_of(
-    "scale 1 g;blend a;1 g m;material m;contains 2% {typed(declared, typings[0])};"
+    "scale 1 g|blend a|1 g m|material m|contains 2% {typed(declared, typings[0])}|"
       + "limit 1% {typed(limited, typings[1])}"
   )
 
@@ -58,18 +68,14 @@ test "a substance counts toward a limit just when their names read the same" (
 }
 
 test "no invisible character makes a different name, wherever it is" {
-  ranges = unicode.property_ranges("Default_Ignorable_Code_Point") else panic("it's a property")
   (before, after) = each(("", "a é"), ("a", " é"), ("a ", " é"), ("a e", "\u{301}"), ("a é ", ""))
-  for range in ranges.chunks(2) {
-    for code in range[0]..=range[1] {
-      char = Char.of(u32(code)) else panic("it isn't a surrogate")
-      expect Name("{before}{char}{after}").key == Name("a é").key
-    }
+  for char in chars_with("Default_Ignorable_Code_Point") {
+    expect Name("{before}{char}{after}").key == Name("a é").key
   }
 }
 
 test "a name that can't be seen is no name" {
-  line = each("limit 1%", "material m;contains 1%", "blend a;1 g", "material", "blend")
+  line = each("limit 1%", "material m|contains 1%", "blend a|1 g", "material", "blend")
   expect book_of("{line} {each(unseen)}") fails Mistake { .. }
 }
 
@@ -79,16 +85,6 @@ table Symbol   | text: Str | is_digit: Bool {
   arabic_three | "\u{663}" | true
   letter       | "e"       | false
   comma        | ","       | false
-}
-
-fn chars_with(property: Str) -> List<Char> {
-  ranges = unicode.property_ranges(property) else panic("it's a property")
-  var chars = List<Char>()
-  for range in ranges.chunks(2) {
-    for code in range[0]..=range[1] { chars.push(Char.of(u32(code)) else panic("it's a Char")) }
-  }
-
-  chars
 }
 
 // All that Unicode calls a dash, three more that look like one, and each space that can be in a
@@ -129,23 +125,23 @@ type Repeat = limits | entries | lines | products | allowances
 
 // Returns whether a name that's written in two ways is taken for one, by what comes of it.
 fn is_one_name(a: Str, b: Str, meeting: Meeting) -> Bool {
-  start = "scale 1 g;limit 1% x;material m;contains 2% x"
+  start = "scale 1 g|limit 1% x|material m|contains 2% x"
   (text, make, more) = match meeting {
-    :limit => ("limit 1% {a};material n;contains 2% {b};blend z;1 g n", "z", "m")
-    :base_limit => ("limit 1% {a};material {b};contains 0% x;blend z;1 g {b}", "z", "m")
-    :supplier => ("blend {a};1 g m;material n;contains 100% {b};blend z;1 g n", "z", "m")
-    :ingredient => ("blend {a};1 g m;blend z;1 g {b}", "z", "m")
-    :make => ("blend {a};1 g m", b, "m")
-    :more => ("material {a};blend z;1 g m", "z", b)
+    :limit => ("limit 1% {a}|material n|contains 2% {b}|blend z|1 g n", "z", "m")
+    :base_limit => ("limit 1% {a}|material {b}|contains 0% x|blend z|1 g {b}", "z", "m")
+    :supplier => ("blend {a}|1 g m|material n|contains 100% {b}|blend z|1 g n", "z", "m")
+    :ingredient => ("blend {a}|1 g m|blend z|1 g {b}", "z", "m")
+    :make => ("blend {a}|1 g m", b, "m")
+    :more => ("material {a}|blend z|1 g m", "z", b)
     :allows =>
-      ("product p;allows 1% {a};limit 5% {b};material n;contains 2% {b};blend z;1 g n", "z", "m")
-    :product => ("product {a};blend z;1 g m", "z", "m")
-    :carrier => ("material {a};blend z;1 g m", "z", "m")
-    :repeat(:products) => ("product {a};product {b};blend z;1 g m", "z", "m")
-    :repeat(:allowances) => ("product p;allows 1% {a};allows 1% {b};blend z;1 g m", "z", "m")
-    :repeat(:limits) => ("limit 1% {a};limit 1% {b};blend z;1 g m", "z", "m")
-    :repeat(:entries) => ("material {a};blend {b};blend z;1 g m", "z", "m")
-    :repeat(:lines) => ("contains 1% {a};contains 1% {b};blend z;1 g m", "z", "m")
+      ("product p|allows 1% {a}|limit 5% {b}|material n|contains 2% {b}|blend z|1 g n", "z", "m")
+    :product => ("product {a}|blend z|1 g m", "z", "m")
+    :carrier => ("material {a}|blend z|1 g m", "z", "m")
+    :repeat(:products) => ("product {a}|product {b}|blend z|1 g m", "z", "m")
+    :repeat(:allowances) => ("product p|allows 1% {a}|allows 1% {b}|blend z|1 g m", "z", "m")
+    :repeat(:limits) => ("limit 1% {a}|limit 1% {b}|blend z|1 g m", "z", "m")
+    :repeat(:entries) => ("material {a}|blend {b}|blend z|1 g m", "z", "m")
+    :repeat(:lines) => ("contains 1% {a}|contains 1% {b}|blend z|1 g m", "z", "m")
   }
 
   product: Name? = match meeting {
@@ -162,7 +158,7 @@ fn is_one_name(a: Str, b: Str, meeting: Meeting) -> Bool {
 
   kind = if meeting is :product { "product" } else { "material or blend" }
   planned = Plan(
-    book_of("{start};{text}").for_product(product),
+    book_of("{start}|{text}").for_product(product),
     Name(make),
     1,
     Name(more),
@@ -209,12 +205,12 @@ test "every kind of space and dash is just a break" {
 test "a name of only spaces, dashes and footnote marks is refused as a missing one is" {
   line = each(
     "limit 1%",
-    "material m;contains 1%",
-    "blend a;1 g",
+    "material m|contains 1%",
+    "blend a|1 g",
     "material",
     "blend",
     "product",
-    "product p;allows 1%",
+    "product p|allows 1%",
   )
   char = each(break_chars() + footnote_marks.char_list())
   _ = book_of(line) catch missing {
@@ -225,8 +221,8 @@ test "a name of only spaces, dashes and footnote marks is refused as a missing o
   panic("the name is missing")
 }
 
-// `book_of` would take the keyboard's semicolon for the end of a line, so this has the wide one.
-const footnote_marks = "*†‡.,\u{ff1b}:\u{ff0a}…"
+// The seven marks, two of their wide forms, and three full stops in one character.
+const footnote_marks = "*†‡.,;:\u{ff1b}\u{ff0a}…"
 
 // One of several marks, and what's before it that isn't part of any name.
 data Stroke { way: u8, before: u8 }

@@ -7,11 +7,11 @@ import ./quantities { Amount }
 // The blend is half x.
 const shelf = """
   scale 0.1 g
-  material m;contains 50% x
-  material oil;contains nothing restricted
-  material macerate;contains 10% y
+  material m|contains 50% x
+  material oil|contains nothing restricted
+  material macerate|contains 10% y
   material attar
-  blend a;1 g m
+  blend a|1 g m
 
   """
 
@@ -43,13 +43,13 @@ test "a strength that passes only by rounding down won't do" {
 }
 
 test "a carrier's own substance can leave just one strength, or none" {
-  expect strongest_in("macerate", "limit 15% x;limit 7% y") == 300
-  expect strongest_in("macerate", "limit 15% x;limit 6.999999999% y") is none
+  expect strongest_in("macerate", "limit 15% x|limit 7% y") == 300
+  expect strongest_in("macerate", "limit 15% x|limit 6.999999999% y") is none
 }
 
 test "no strength will do if data is missing" {
   expect strongest_in("attar", "limit 100% x") is none
-  expect strongest_in("oil", "0.000001 g attar;limit 100% x") is none
+  expect strongest_in("oil", "0.000001 g attar|limit 100% x") is none
 }
 
 test "with every line, the strongest goes by the raised weights" {
@@ -65,7 +65,7 @@ test "with every line, the strongest goes by the raised weights" {
 test "a strength at which the heaviest line can't spare the steps won't do" {
   // Two lines always come to nothing, so the heaviest needs three of the five steps. Only the
   // carrier can have them, and above 53.3% it's rounded down to two.
-  book = book_of(shelf + "1 g m;0.000001 g m;0.000001 g m;limit 100% x")
+  book = book_of(shelf + "1 g m|0.000001 g m|0.000001 g m|limit 100% x")
   asked = Dilution { strength: 1, carrier: Name("oil") }
   expect Plan(book, Name("a"), 0.5, none, asked, needs_every_line: true).strongest == 533
 }
