@@ -98,7 +98,10 @@ pub table Scale | micrograms: Int | places: Int {
   ten_grams     | 10_000_000      | 0
 }
 
-// What's generated. `files` says where each thing's limit goes, and where its description goes.
+// The files that a thing's limit and its description go in.
+data Filing { limit: FileNumber, description: FileNumber }
+
+// What's generated.
 pub data Draft {
   scale: Scale,
   batch: Steps,
@@ -107,7 +110,7 @@ pub data Draft {
   formulas: [Formula; 3],
   densities: [Figure; 7],
   rules: Rules,
-  files: [(FileNumber, FileNumber); 9],
+  filings: [Filing; 9],
 }
 
 // Few random shops pass, and none is near a limit, so most have their limits moved to suit them.
@@ -185,7 +188,7 @@ pub fn Shop.new(
     shop.limits.push(Limit { thing, most: most.clamp(0, everything) })
   }
 
-  shop.limits.sort_by(limit => draft.files[limit.thing].0)
+  shop.limits.sort_by(limit => draft.filings[limit.thing].limit)
   shop.limit_lines = shop.limits
   if order is some(asked) and asked.is_for_balm { shop.share_limits_with_balm(asked) }
   shop
@@ -234,11 +237,13 @@ pub fn Shop.files(self) -> List<Text> {
 
   for limit in @limit_lines {
     line = "limit {written(limit.most, 9)}% {names[limit.thing]}\n"
-    files[@draft.files[limit.thing].0].add(line)
+    files[@draft.filings[limit.thing].limit].add(line)
   }
 
   // Within a file, everything is used before it's described.
-  for thing in reverse 0..described_count { files[@draft.files[thing].1].add(@description(thing)) }
+  for thing in reverse 0..described_count {
+    files[@draft.filings[thing].description].add(@description(thing))
+  }
 
   files
 }
@@ -305,56 +310,68 @@ pub fn Shop.declared(self, thing: Int) -> List<Declared> {
   declared
 }
 
-// Returns each line's thing, and its weight in trillionths of a gram.
-fn Shop.lines(self, blend: Int) -> List<(Int, Int)> {
+// A line before it's rounded. The masses of one list are in any one unit.
+data Portion { thing: Int, mass: i128 }
+
+// A line of the sheet, with its weight in steps of the scale.
+pub data SheetLine { thing: Int, steps: Int }
+
+fn Shop.portions(self, blend: Int) -> List<Portion> {
   @formula(blend).map(line => {
     thing = ingredient(blend, line)
     density = if line.is_ml { @draft.densities[thing].density() } else { 1_000_000 }
-    (thing, line.amount.amount() * density)
+    Portion { thing, mass: line.amount.amount() * density }
   })
 }
 
-// Returns each of the sheet's things, and its unrounded weight in any one unit.
-fn Shop.proportions(self) -> List<(Int, i128)> {
-  lines = @lines(made).map(line => (line.0, i128(line.1)))
-  dilution = @dilution else return lines
-  rest = lines.sum(line => line.1) * i128(100_000_000 - dilution.strength)
-  lines.map(line => (line.0, line.1 * i128(dilution.strength))) + [(dilution.carrier, rest)]
+// Returns the portions of the blend that's made, and then any carrier's.
+fn Shop.unrounded(self) -> List<Portion> {
+  portions = @portions(made)
+  dilution = @dilution else return portions
+  rest = portions.sum(each => each.mass) * i128(100_000_000 - dilution.strength)
+  portions.map(each => Portion { ..each, mass: each.mass * i128(dilution.strength) })
+    + [Portion { thing: dilution.carrier, mass: rest }]
 }
 
-// Returns each line's thing, and its weight in steps of the scale. Every weight is rounded down,
-// and the steps that are left over go to the lines that lost the most, or the earlier of a tie.
-pub fn Shop.rounded(self) -> List<(Int, Int)> {
-  lines = @proportions()
-  total = lines.sum(line => line.1)
-  var weights = lines.map(line => (line.0, Int(i128(@draft.batch) * line.1 / total)))
-  var lost = lines.map(line => i128(@draft.batch) * line.1 % total)
-  while weights.sum(weight => weight.1) < @draft.batch {
+// Every weight is rounded down, and the steps that are left over go to the lines that lost the
+// most, or the earlier of a tie.
+pub fn Shop.rounded(self) -> List<SheetLine> {
+  portions = @unrounded()
+  total = portions.sum(each => each.mass)
+  batch = i128(@draft.batch)
+  var lines =
+    portions.map(each => SheetLine { thing: each.thing, steps: Int(batch * each.mass / total) })
+  var lost = portions.map(each => batch * each.mass % total)
+  while lines.sum(line => line.steps) < @draft.batch {
     first = lost.find_where(loss => lost.all(other => other <= loss)) else panic("one is largest")
-    weights[first].1 += 1
+    lines[first].steps += 1
     lost[first] = -1
   }
 
-  weights
+  lines
 }
 
 // With --every-line, each line that came to nothing gets a step. They all come off the line that
 // was heaviest after rounding, or the earlier of a tie.
-pub fn Shop.weights(self) -> List<(Int, Int)> {
+pub fn Shop.printed(self) -> List<SheetLine> {
   rounded = @rounded()
   if not @needs_every_line { return rounded }
 
-  heaviest = rounded.find_where(line => rounded.all(other => other.1 <= line.1))
+  heaviest = rounded.find_where(line => rounded.all(other => other.steps <= line.steps))
     else panic("one is heaviest")
-  var weights = rounded.map(line => (line.0, max(line.1, 1)))
-  weights[heaviest].1 -= rounded.count(line => line.1 == 0)
-  weights
+  var lines = rounded.map(line => SheetLine { ..line, steps: max(line.steps, 1) })
+  lines[heaviest].steps -= rounded.count(line => line.steps == 0)
+  lines
 }
 
-pub fn Shop.has_sheet(self) -> Bool { not @needs_every_line or @weights().all(line => line.1 > 0) }
+pub fn Shop.has_sheet(self) -> Bool {
+  not @needs_every_line or @printed().all(line => line.steps > 0)
+}
 
-fn mixture_of(lines: [(Int, Int)]) -> Mixture {
-  lines.map(line => Part { thing: line.0, weight: ratio(line.1) })
+fn mixture_of(portions: [Portion]) -> Mixture {
+  portions.map(each => {
+    Part { thing: each.thing, weight: Ratio { ..ratio(1), top: Integer.from_i128(each.mass) } }
+  })
 }
 
 fn Shop.with_blend_marked(self, take parts: Mixture) -> Mixture {
@@ -363,13 +380,11 @@ fn Shop.with_blend_marked(self, take parts: Mixture) -> Mixture {
   parts
 }
 
-pub fn Shop.sheet(self) -> Mixture { @with_blend_marked(mixture_of(@weights())) }
-
-fn Shop.unrounded_sheet(self) -> Mixture {
-  @with_blend_marked(@proportions().map(line => {
-    Part { thing: line.0, weight: Ratio { ..ratio(1), top: Integer.from_i128(line.1) } }
-  }))
+pub fn Shop.sheet(self) -> Mixture {
+  @with_blend_marked(@printed().map(line => Part { thing: line.thing, weight: ratio(line.steps) }))
 }
+
+fn Shop.unrounded_sheet(self) -> Mixture { @with_blend_marked(mixture_of(@unrounded())) }
 
 // Returns the same shop and order, at a strength in tenths of a percent.
 pub fn Shop.at_tenths(self, tenths: Int) -> Shop {
@@ -389,7 +404,7 @@ pub fn Shop.strongest(self) -> Int? {
 // Returns a material or a blend, and all that are in it, once for each route.
 pub fn Shop.reached(self, thing: Int) -> List<Int> {
   parts = if blends.has(thing) {
-    @lines(thing).map(line => line.0)
+    @portions(thing).map(each => each.thing)
   } else {
     @declared(thing).map(each => each.thing).filter(listed => not @means_substance(listed))
   }
@@ -406,7 +421,7 @@ pub fn Shop.without_data(self, thing: Int) -> Set<Text> {
 // Returns the fraction of a material or a blend that counts toward a limit on `limited`.
 fn Shop.share(self, thing: Int, limited: Int) -> Ratio {
   if thing == limited and not @means_substance(thing) { return ratio(1) }
-  if blends.has(thing) { return @level(mixture_of(@lines(thing)), limited) }
+  if blends.has(thing) { return @level(mixture_of(@portions(thing)), limited) }
 
   var share = ratio(0)
   for each in @declared(thing) {

@@ -3,7 +3,7 @@ import decimal
 import ./book { Mistake }
 import ./helpers { plan_of }
 import ./model {
-  Draft, Fit, Limit, Order, Part, Pick, Ratio, Shop, described_count, made, names, ratio,
+  Draft, Fit, Limit, Order, Part, Pick, Ratio, SheetLine, Shop, described_count, made, names, ratio,
 }
 
 // Returns the lines of the section that starts in this way, with single spaces between words.
@@ -32,24 +32,24 @@ fn expect_rounded_up(text: Str, places: Int, exact: Ratio) {
   expect not exact.exceeds(shown) and exact.plus(ratio(1, 10.pow(places + 2))).exceeds(shown)
 }
 
-fn note_for(weight: Int, rounded: Int) -> Str {
-  if weight > rounded { return "raised" }
-  if weight < rounded { return "lowered" }
-  if weight == 0 { "too little to weigh" } else { "" }
+fn note_for(printed: SheetLine, rounded: SheetLine) -> Str {
+  if printed.steps > rounded.steps { return "raised" }
+  if printed.steps < rounded.steps { return "lowered" }
+  if printed.steps == 0 { "too little to weigh" } else { "" }
 }
 
 fn expect_sheet(report: Str, shop: Shop) {
-  weights = shop.weights()
+  printed = shop.printed()
   rounded = shop.rounded()
   rows = section(report, "Ingredient")[1..]
-  expect rows.size == weights.size
+  expect rows.size == printed.size
   var reading = 0
-  for i, (thing, weight) in weights {
-    reading += weight
+  for i, line in printed {
+    reading += line.steps
     words = rows[i].words().list()
-    expect words[0] == names[thing] and is_same(steps(words[1], shop), ratio(weight))
+    expect words[0] == names[line.thing] and is_same(steps(words[1], shop), ratio(line.steps))
     expect is_same(steps(words[3], shop), ratio(reading))
-    expect words[5..].join(" ") == note_for(weight, rounded[i].1)
+    expect words[5..].join(" ") == note_for(line, rounded[i])
   }
 
   expect reading == shop.draft.batch
@@ -98,13 +98,12 @@ fn expect_first_limit(report: Str, shop: Shop, found: [Found]) {
 
   limited = first.limit.thing
   expect rows[0] == "Binds first: {names[limited]}, which comes from"
-  sources = shop.sheet()
-    .map(part => (part.thing, shop.counted(part, limited).over(ratio(shop.draft.batch))))
-    .filter(source => source.1.exceeds(ratio(0)))
+  sources = shop.sheet().filter(part => shop.counted(part, limited).exceeds(ratio(0)))
   expect rows.size == 1 + sources.size
-  for i, (thing, added) in sources {
+  for i, part in sources {
     row = rows[1 + i].words().list()
-    expect row[0] == names[thing]
+    expect row[0] == names[part.thing]
+    added = shop.counted(part, limited).over(ratio(shop.draft.batch))
     expect_rounded_up(row[1], places_for(found), added)
   }
 }
