@@ -1,30 +1,40 @@
 // These tests run the real main on a simulated machine.
 import server/scenarios { CommandResult, run_command }
+import ./command/books { carnation, concentrates, products, shelf, spice, trials }
 import ./helpers { file_text, plan_of }
 import ./model { Draft, Fit, Pick, Shop, described_count, made, names }
 
-// Runs the command on a book of one file.
-fn blend(text: Str, arguments: Str, check: fn(CommandResult)) {
-  scenarios.run(main, autostart: false, files: [("book", file_text(text))], () => {
-    check(run_command("book {arguments}"))
+// Runs a scene on a machine that has these files, each a name and its text.
+pub fn with_files(files: [(Str, Str)], scene: fn()) {
+  texts = files.map(((_, text)) => file_text(text))
+  on_disk = List.filled_by(files.size, i => (files[i].0, texts[i].bytes))
+  scenarios.run(main, autostart: false, files: on_disk, () => scene())
+}
+
+// Runs the command on a book of one file, which is called "book".
+pub fn blend(text: Str, arguments: Str, check: fn(CommandResult)) {
+  with_files([("book", text)], () => check(run_command("book {arguments}")))
+}
+
+pub fn expect_mistake(text: Str, arguments: Str, message: Str) {
+  blend(text, arguments, run => {
+    expect run == CommandResult { exit_code: 2, stderr: "blend: {message}\n" }
   })
 }
 
-const spice = """
-  scale 0.05 g
-  limit 0.5% eugenol
-  material Clove
-    density 1.05 g/ml
-    contains 72-88% eugenol
-  material Jojoba
-    contains nothing restricted
-  material Musk
-    contains nothing restricted
-  blend Spice
-    1 ml clove
-    0.01 g musk
-    200 g jojoba
-  """
+// Returns the number of the only line that has these words.
+pub fn line_with(text: Str, words: Str) -> Int {
+  expect text.count(words) == 1
+  file_text(text.cut_text(words).0).count("\n") + 1
+}
+
+// Expects the run to stop at the line that has these words.
+pub fn expect_refused_at(text: Str, arguments: Str, words: Str) {
+  blend(text, arguments, run => {
+    expect run.exit_code == 2 and run.stdout == ""
+    expect run.stderr.starts_with("blend: book:{line_with(text, words)}: ")
+  })
+}
 
 test "the sheet has each weight and the scale's running total" with scenarios {
   blend(spice, "--make spice --batch 50", run => {
@@ -32,8 +42,8 @@ test "the sheet has each weight and the scale's running total" with scenarios {
       Spice: 50.00 g, weighed to 0.05 g
 
         Ingredient    Weigh  Scale reads
-        Clove        0.25 g       0.25 g
-        Musk         0.00 g       0.25 g  too little to weigh
+        Clove bud    0.25 g       0.25 g
+        Ambrette     0.00 g       0.25 g  too little to weigh
         Jojoba      49.75 g      50.00 g
 
       """)
@@ -54,23 +64,23 @@ test "a blend that passes exits with 0, and its levels are rounded up" with scen
 }
 
 test "a blend that fails exits with 1, and gives every reason" with scenarios {
-  blend(spice + "|1 g attar|material Attar|limit 0% clove", "--make spice --batch 43", run => {
+  blend(spice + "1 g market amber|limit 0% clove bud", "--make spice --batch 43", run => {
     expect run.exit_code == 1 and not run.stdout.contains("PASS")
     expect run.stdout.contains("  eugenol     0.5117%   0.5%  102.4%  OVER\n")
-    expect run.stdout.contains("  clove       0.5814%     0%  banned  OVER\n")
+    expect run.stdout.contains("  clove bud   0.5814%     0%  banned  OVER\n")
     expect run.stdout.ends_with("""
-      FAIL: over the limit for eugenol; clove.
-      FAIL: no composition data for Attar. The true levels may be higher.
+      FAIL: over the limit for eugenol; clove bud.
+      FAIL: no composition data for Market amber. The true levels may be higher.
 
       """)
   })
 }
 
 test "the limit that binds first is shown with the lines that it comes from" with scenarios {
-  book = spice + "|2 g base|blend Base|1 g clove|9 g musk|limit 10% musk"
+  book = spice + "2 g base|blend Base|1 g clove bud|9 g ambrette|limit 10% ambrette"
   blend(book, "--make spice --batch 100", run => {
     expect run.stdout.contains(
-      "\nBinds first: eugenol, which comes from\n  Clove  0.4400%\n  Base   0.0880%\n\n"
+      "\nBinds first: eugenol, which comes from\n  Clove bud  0.4400%\n  Base       0.0880%\n\n"
     )
   })
 }
@@ -81,31 +91,33 @@ test "a level has as many places as a fine limit needs" with scenarios {
   })
 }
 
-table Addition | arguments: Str             | exit_code: u8 | answer: Str {
-  limited      | "--batch 100 --more clove" | 0             | "Clove: 0.05 g on top of the batch. Any more breaks the limit for eugenol."
-  harmless     | "--batch 100 --more musk"  | 0             | "Musk: any amount, since it keeps every limit by itself."
-  unknown      | "--batch 100 --more attar" | 0             | "Attar: none, since there's no composition data for Attar."
-  failing      | "--batch 43 --more musk"   | 1             | "Musk: none, since the blend doesn't pass."
+table Addition | batch: Int | oil: Str       | exit_code: u8 | answer: Str {
+  limited      | 100        | "Clove bud"    | 0             | "0.05 g on top of the batch. Any more breaks the limit for eugenol."
+  harmless     | 100        | "Ambrette"     | 0             | "any amount, since it keeps every limit by itself."
+  unknown      | 100        | "Market amber" | 0             | "none, since there's no composition data for Market amber."
+  failing      | 43         | "Ambrette"     | 1             | "none, since the blend doesn't pass."
 }
 
 test "the room for an oil is printed, and doesn't change the exit code" with scenarios {
   case = each(Addition.all)
-  blend(spice + "|material Attar", "--make spice {case.arguments}", run => {
+  blend(spice, "--make spice --batch {case.batch} --more '{case.oil.lower_ascii()}'", run => {
     expect run.exit_code == case.exit_code
-    expect run.stdout.contains("\nRoom for more {case.answer}\n")
+    expect run.stdout.contains("\nRoom for more {case.oil}: {case.answer}\n")
   })
 }
 
 test "all that an oil lacks data for is named" with scenarios {
-  book = spice + "|material Attar|material Amber|blend Souk|1 g attar|1 g amber"
+  book = spice + "material Attar|blend Souk|1 g attar|1 g market amber"
   blend(book, "--make spice --batch 100 --more souk", run => {
-    expect run.stdout.contains("Souk: none, since there's no composition data for Attar; Amber.\n")
+    expect run.stdout.contains(
+      "Souk: none, since there's no composition data for Attar; Market amber.\n"
+    )
   })
 }
 
 test "a misspelled limit is shown from both sides" with scenarios {
-  book = spice.replace("0.5% eugenol", "0.5% eugenl") + "|material Lime|contains 60% limonene"
-  blend(book + "|limit 50% musk", "--make spice --batch 1 --more lime", run => {
+  book = spice.replace("0.5% eugenol", "0.5% eugenl") + "material Lime|contains 60% limonene"
+  blend(book + "|limit 50% ambrette", "--make spice --batch 1 --more lime", run => {
     expect run.stdout.contains("""
       Nothing that has a limit was found.
 
@@ -132,40 +144,37 @@ test "a generated shop's report is printed, and the exit code is the model's ver
   }
 
   texts = shop.files()
-  files = [("a", texts[0].bytes), ("b", texts[1].bytes), ("c", texts[2].bytes)]
-  scenarios.run(main, autostart: false, files: files, () => {
+  with_files([("a", texts[0]), ("b", texts[1]), ("c", texts[2])], () => {
     options = "--make {names[made]} --batch {shop.batch_in_grams()} --more {names[oil]}"
     expect run_command("a b c {options}") == expected
   })
 }
 
-fn expect_mistake(text: Str, arguments: Str, message: Str) {
-  blend(text, arguments, run => {
-    expect run == CommandResult { exit_code: 2, stderr: "blend: {message}\n" }
-  })
+test "a file that can't be read is refused" with scenarios {
+  expect_mistake(spice, "gone --make spice --batch 1", "gone: no such file or folder")
 }
 
-test "a mistake is reported, and no sheet is printed" with scenarios {
-  match each(0..6) {
-    0 => expect_mistake(spice, "gone --make spice --batch 1", "gone: no such file or folder")
-    1 => expect_mistake(spice, "--make rose --batch 1", "no material or blend is called rose")
-    2 => expect_mistake(
-      spice + "|1 ml musk",
-      "--make spice --batch 1",
-      "book:14: Musk is in ml, but has no density",
-    )
-    3 => expect_mistake(
-      spice,
-      "--make spice --batch 1.01",
-      "the batch isn't a whole number of the scale's steps",
-    )
-    4 => expect_mistake(
-      spice,
-      "--make spice --batch 1 --more x",
-      "no material or blend is called x",
-    )
-    else => expect_mistake("", "--make a --batch 1", "the book needs a line like 'scale 0.01 g'")
-  }
+test "a blend or an oil that isn't in the book is refused" with scenarios {
+  options = each("--make rose", "--make spice --more rose")
+  expect_mistake(spice, "{options} --batch 1", "no material or blend is called rose")
+}
+
+test "a volume with no density is refused at its line" with scenarios {
+  book = spice + "1 ml ambrette"
+  expect_mistake(
+    book,
+    "--make spice --batch 1",
+    "book:{line_with(book, "1 ml ambrette")}: Ambrette is in ml, but has no density",
+  )
+}
+
+test "a batch that the scale can't show is refused" with scenarios {
+  message = "the batch isn't a whole number of the scale's steps"
+  expect_mistake(spice, "--make spice --batch 1.01", message)
+}
+
+test "a book with no scale is refused" with scenarios {
+  expect_mistake("", "--make a --batch 1", "the book needs a line like 'scale 0.01 g'")
 }
 
 test "a line that begins with an unknown word is told of products too" with scenarios {
@@ -182,26 +191,6 @@ test "a batch has to weigh something" with scenarios {
     expect run.exit_code == 2 and run.stdout == ""
   })
 }
-
-const carnation = """
-  scale 0.01 g
-  limit 0.5% eugenol
-  material Clove bud
-    density 1.05 g/ml
-    contains 72-88% eugenol
-  material Jojoba
-    density 0.865 g/ml
-    contains nothing restricted
-  blend Spice base
-    1 ml Clove bud
-    9 ml Jojoba
-  blend Carnation
-    3 g Spice base
-    7 g Jojoba
-  blend Light
-    1 g Spice base
-    29 g Jojoba
-  """
 
 test "a blend is over its limit by the top of 72% - 88%" with scenarios {
   book = carnation.replace("72-88%", "72% - 88%")
@@ -254,7 +243,7 @@ test "the room is found from the top of 72%-88%" with scenarios {
 }
 
 test "a name may have a % if a later file describes it" with scenarios {
-  book = carnation + "\n" + """
+  book = carnation + """
     limit 1% Oakmoss 10% in DPG
     material Mousse
       contains 10% - 20% oakmoss 10% in dpg
@@ -263,7 +252,7 @@ test "a name may have a % if a later file describes it" with scenarios {
       24 g Jojoba
     """
   moss = "material Oakmoss 10% in DPG\n  contains <0.5% eugenol\n"
-  scenarios.run(main, autostart: false, files: [("book", book), ("moss", moss)], () => {
+  with_files([("book", book), ("moss", moss)], () => {
     run = run_command("book moss --make Fern --batch 25 --more Mousse")
     expect run.exit_code == 0
     expect run.stdout == """
@@ -289,8 +278,8 @@ test "a name may have a % if a later file describes it" with scenarios {
 }
 
 test "a file of limits whose lines end with CR isn't skipped as one comment" with scenarios {
-  files = [("book", carnation), ("limits", "# Stricter limits\rlimit 0.1% Clove bud\r")]
-  scenarios.run(main, autostart: false, files: files.map(x => (x.0, x.1.bytes)), () => {
+  limits = "# Stricter limits\rlimit 0.1% Clove bud\r"
+  with_files([("book", carnation), ("limits", limits)], () => {
     expect run_command("book limits --make Light --batch 30") == CommandResult {
       exit_code: 2,
       stderr: "blend: limits:1: a line has to end with LF or CR LF\n",
@@ -298,16 +287,17 @@ test "a file of limits whose lines end with CR isn't skipped as one comment" wit
   })
 }
 
-test "a bad range or a stray percentage stops the run at its line" with scenarios {
-  (book, line) = each(
-    (carnation.replace("72-88%", each("72% to 88%", "88% - 72%", "72% - 88")), 5),
-    (carnation + "|material Unused|contains 5% citral, 80% eugenol", 19),
-    (carnation.replace("0.5%", "0.5% - 1%"), 2),
+test "a bad range stops the run at its line" with scenarios {
+  range = each("72% to 88%", "88% - 72%", "72% - 88")
+  expect_refused_at(carnation.replace("72-88%", range), "--make Light --batch 30", range)
+}
+
+test "a stray percentage stops the run at its line, even if it isn't reached" with scenarios {
+  (book, words) = each(
+    (carnation + "material Unused|contains 5% citral, 80% eugenol", "5% citral"),
+    (carnation.replace("0.5%", "0.5% - 1%"), "0.5% - 1%"),
   )
-  blend(book, "--make Light --batch 30", run => {
-    expect run.exit_code == 2 and run.stdout == ""
-    expect run.stderr.starts_with("blend: book:{line}: ")
-  })
+  expect_refused_at(book, "--make Light --batch 30", words)
 }
 
 table Word | text: Str {
@@ -362,8 +352,7 @@ test "a name with a % has to be described, in any place, and no other name does"
     :later_file => (line, "{entry}|{rest}", "first:3")
   }
 
-  texts = [first, second].map(text => file_text(text))
-  scenarios.run(main, autostart: false, files: [("first", texts[0]), ("second", texts[1])], () => {
+  with_files([("first", first), ("second", second)], () => {
     run = run_command("first second --make Mix --batch 1")
     if use == :limit and words.all(word => word == :hyphen) {
       // That's no name, so the first line that has it is refused.
@@ -396,21 +385,18 @@ test "a name pasted with an invisible character or another hyphen keeps its limi
 
 test "a pasted percent sign or hyphen doesn't hide eugenol in a name" with scenarios {
   text = each("5% citral, 80\u{ff05}", "72% \u{2010} 88")
-  blend(carnation.replace("72-88%", text), "--make Carnation --batch 30", run => {
-    expect run.exit_code == 2 and run.stdout == "" and run.stderr.starts_with("blend: book:5: ")
-  })
+  expect_refused_at(carnation.replace("72-88%", text), "--make Carnation --batch 30", text)
 }
 
-const rosy = """
+const rosy = shelf + """
   scale 0.01 g
   limit 0.01% methyl eugenol
   material Rose otto
     contains 0.8-2% methyleugenol
-  material Jojoba
-    contains nothing restricted
   blend Rosy
     1 g Rose otto
     9 g Jojoba
+
   """
 
 test "a supplier's methyleugenol counts toward the limit on methyl eugenol" with scenarios {
@@ -436,15 +422,13 @@ test "a supplier's methyleugenol counts toward the limit on methyl eugenol" with
 }
 
 test "a name's breaks don't matter anywhere, and it's printed as the book has it" with scenarios {
-  book = """
+  book = shelf + """
     scale 0.01 g
     limit 2% alpha-isomethyl ionone
     material Violet accord
       contains 10-20% alpha iso-methylionone
     material Alpha isomethyl ionone
       contains 85-90% alpha-isomethylionone
-    material Jojoba
-      contains nothing restricted
     blend Soft violet
       0.5 g Violetaccord
       0.1 g Alpha-Isomethyl-Ionone
@@ -477,7 +461,7 @@ test "a name's breaks don't matter anywhere, and it's printed as the book has it
 
 test "Base 1-2 is base 1 2, and isn't Base 12" with scenarios {
   book = carnation
-    + "|blend Base 1-2|1 g Clove bud|9 g Jojoba|blend Base 12|1 g Clove bud|"
+    + "blend Base 1-2|1 g Clove bud|9 g Jojoba|blend Base 12|1 g Clove bud|"
     + "99 g Jojoba|blend Trial|0.2 g base 1 2|1 g Base12|8.8 g Jojoba"
   blend(book, "--make Trial --batch 10", run => {
     expect run.exit_code == 0
@@ -485,39 +469,45 @@ test "Base 1-2 is base 1 2, and isn't Base 12" with scenarios {
   })
 }
 
-test "a repeat with other breaks, or a dash before a supplier's name, is refused" with scenarios {
-  (book, line) =
-    each((rosy + "|limit 1% Methyl-eugenol", 10), (rosy.replace("0.8-2%", "0.8% \u{2010} 2"), 4))
-  blend(book, "--make Rosy --batch 10", run => {
-    expect run.exit_code == 2 and run.stdout == ""
-    expect run.stderr.starts_with("blend: book:{line}: ")
-  })
+test "a second limit on a name is refused, even with other breaks" with scenarios {
+  line = "limit 1% Eu-genol"
+  expect_refused_at(carnation + line, "--make Light --batch 30", line)
+}
+
+test "another kind of dash after a percentage doesn't begin a supplier's name" with scenarios {
+  range = "0.8% \u{2010} 2"
+  expect_refused_at(carnation.replace("72-88%", range), "--make Light --batch 30", range)
 }
 
 test "a range on a limit isn't taken for a limit on a dilution in stock" with scenarios {
   range = "0.5% {each("- ", "-", "– ")}{each("1%", "1 %", "1\u{ff05}")}"
-  book = carnation.replace("0.5%", range) + "|material 1% eugenol|contains 1% eugenol"
-  blend(book, "--make Carnation --batch 30", run => {
-    expect run.exit_code == 2 and run.stdout == "" and run.stderr.starts_with("blend: book:2: ")
-  })
+  book = carnation.replace("0.5%", range) + "material 1% eugenol|contains 1% eugenol"
+  expect_refused_at(book, "--make Carnation --batch 30", range)
 }
 
 test "any other dash before a limit's name is just a break" with scenarios {
   name = each("eugenol", "2-phenylethanol 10%")
   book = carnation.replace("5% eugenol", "5% - {name}").replace("88% eugenol", "88% {name}")
-  blend(
-    book + "|material {name}|contains nothing restricted",
-    "--make Carnation --batch 30",
-    run => {
-      expect run.exit_code == 1 and run.stdout.contains("  3.1376%   0.5%  627.6%  OVER\n")
-    },
-  )
+    + "material {name}|contains nothing restricted"
+  blend(book, "--make Carnation --batch 30", run => {
+    expect run.exit_code == 1 and run.stdout.contains("  3.1376%   0.5%  627.6%  OVER\n")
+  })
 }
 
 test "a declared synonym is named even if it's in stock" with scenarios {
-  book = rosy.replace("methyleugenol", "eugenol methyl ether")
-    + "|material Eugenol methyl ether|contains nothing restricted"
-    + "|material Basil|contains <0.1% methyl eugenol"
+  book = shelf + """
+    scale 0.01 g
+    limit 0.01% methyl eugenol
+    material Rose otto
+      contains 0.8-2% eugenol methyl ether
+    material Eugenol methyl ether
+      contains nothing restricted
+    material Basil
+      contains <0.1% methyl eugenol
+    blend Rosy
+      1 g Rose otto
+      9 g Jojoba
+    """
   blend(book, "--make Rosy --batch 10", run => {
     expect run.exit_code == 0
     expect run.stdout.ends_with("""
@@ -531,7 +521,7 @@ test "a declared synonym is named even if it's in stock" with scenarios {
   })
 }
 
-const fern = """
+const fern = shelf + """
   scale 0.01 g
   limit 0.1% oakmoss
   limit 0.0001% atranol
@@ -544,11 +534,10 @@ const fern = """
   material Mousse
     contains 2% oakmoss
     contains 10% geraniol
-  material Jojoba
-    contains nothing restricted
   blend Fern
     0.4 g Mousse
     9.6 g Jojoba
+
   """
 
 test "a bottle that isn't traced is named, if that leaves something out" with scenarios {
@@ -578,7 +567,7 @@ test "a bottle that's poured is named only if a supplier names it too" with scen
 }
 
 test "a limit on the blend that's being made is given, and doesn't apply" with scenarios {
-  book = """
+  book = shelf + """
     scale 0.01 g
     limit 1.50% citrus base
     limit 0.6% citral
@@ -586,8 +575,6 @@ test "a limit on the blend that's being made is given, and doesn't apply" with s
     material Bergamot
       contains 0.2-0.7% citral
       contains 30-45% limonene
-    material Jojoba
-      contains nothing restricted
     blend Citrus base
       1 g Bergamot
       1 g Jojoba
@@ -614,7 +601,7 @@ test "all that wasn't checked is in one paragraph, in a blend that fails too" wi
   book = fern
       .replace("99% geraniol", "99% geraniol|contains <1% nerol")
       .replace("10% geraniol", "60% geraniol|contains 5% JO-JOBA|contains 1% vanillin")
-    + "|limit 0% fern|limit 1% coumarin"
+    + "limit 0% fern|limit 1% coumarin"
   blend(book, "--make fern --batch 10", run => {
     expect run.exit_code == 1
     expect run.stdout.contains("""
@@ -630,50 +617,9 @@ test "all that wasn't checked is in one paragraph, in a blend that fails too" wi
   })
 }
 
-const stock = """
-  scale 0.01 g
-  limit 0.01% methyl eugenol
-  limit 1% eugenol
-  material Clove bud
-    contains 72-88% eugenol
-  material Rose otto
-    density 0.8 g/ml
-    contains 15-22% geraniol
-    contains 0.8-2% methyl eugenol
-  material Cedar
-    contains nothing restricted
-  material Jojoba
-    contains nothing restricted
-  material Clove macerate
-    contains 0.5-1.2% eugenol
-  material Market oil
-  blend Spice
-    1 g Clove bud
-    0.5 ml Rose otto
-    8.6 g Cedar
-  blend Woods
-    1 g Rose otto
-    79 g Cedar
-  blend Light spice
-    1 g Spice
-    19 g Jojoba
-
-  """
-
-const products = """
-  product Body oil
-    allows 2% geraniol
-    allows 0.5% Eugenol
-    allows 0.02% methyleugenol
-  product Lip balm
-    allows 0.3% eugenol
-    allows 2% Spice
-
-  """
-
 test "a product's lower figure applies, with the limit line's spelling and place" with scenarios {
   arguments = "--make 'Light spice' --batch 30 --for 'Body oil'"
-  blend(stock + products, arguments, run => {
+  blend(concentrates + products, arguments, run => {
     expect run.exit_code == 0
     expect run.stdout == """
       Light spice, for Body oil: 30.00 g, weighed to 0.01 g
@@ -701,8 +647,9 @@ test "the products are named as not checked, last, unless one is chosen" with sc
     ("", "Woods is limited to 100% of a blend that uses it.\nNot checked for: Body oil; Lip balm."),
     ("--for lipbalm", "Limited, but nowhere else in the book: Body oil."),
   )
-  book =
-    stock + products + "allows 1% Body oil|{if option == "" { "limit 100% woods" } else { "" }}"
+  book = concentrates
+    + products
+    + "allows 1% Body oil|{if option == "" { "limit 100% woods" } else { "" }}"
   blend(book, "--make Woods --batch 8 {option}", run => {
     expect run.stdout.contains("\n\nDeclared, but with no limit: geraniol.\n{notes}\n\n")
   })
@@ -725,25 +672,31 @@ test "it's a mistake if the product is unknown, or no limit applies" with scenar
 }
 
 test "a range on an allows line stops the run, whichever product is chosen" with scenarios {
+  book = concentrates + products + "allows 0.5% - 1% geraniol"
   expect_mistake(
-    stock + products + "allows 0.5% - 1% geraniol",
+    book,
     "--make 'Light spice' --batch 30 {each("", "--for 'Body oil'", "--for 'Lip balm'")}",
-    "book:34: the name '- 1% geraniol' has a %, but no material or blend is called that",
+    "book:{line_with(book, "0.5% - 1%")}: "
+      + "the name '- 1% geraniol' has a %, but no material or blend is called that",
   )
 }
 
 test "in a product, all of the sheet counts toward a limit on the blend" with scenarios {
   limit = each("allows", "limit") + " 1% light spice"
-  blend(stock + products + limit, "--make 'Light spice' --batch 30 --for 'Lip balm'", run => {
-    expect run.exit_code == 1 and not run.stdout.contains("is limited to")
-    expect run.stdout.contains("  light spice     100.0000%     1%  10000.0%  OVER\n")
-    expect run.stdout.contains("comes from\n  Spice    5.0000%\n  Jojoba  95.0000%\n")
-  })
+  blend(
+    concentrates + products + limit,
+    "--make 'Light spice' --batch 30 --for 'Lip balm'",
+    run => {
+      expect run.exit_code == 1 and not run.stdout.contains("is limited to")
+      expect run.stdout.contains("  light spice     100.0000%     1%  10000.0%  OVER\n")
+      expect run.stdout.contains("comes from\n  Spice    5.0000%\n  Jojoba  95.0000%\n")
+    },
+  )
 }
 
 test "the heading has the strength, and the carrier as the book describes it" with scenarios {
   (typed, shown) = each(("10.0", "10"), ("0.000001", "0.000001"), ("99.999990", "99.99999"))
-  blend(stock, "--make spice --batch 1 --strength {typed} --in JO-JOBA", run => {
+  blend(concentrates, "--make spice --batch 1 --strength {typed} --in JO-JOBA", run => {
     expect run.stdout.starts_with("Spice at {shown}% in Jojoba: 1.00 g, weighed to 0.01 g\n")
   })
 }
@@ -754,14 +707,14 @@ test "a strength needs a carrier in the book, and a figure between 0 and 100" wi
     ("--strength 5 --in Almond", "no material or blend is called Almond"),
     ("--in Jojoba --strength " + each("0", "100", "-5", "5.0000001", "5%", "''"), "--strength"),
   )
-  blend(stock, "--make Spice --batch 30 {options}", run => {
+  blend(concentrates, "--make Spice --batch 30 {options}", run => {
     expect run.exit_code == 2 and run.stdout == "" and run.stderr.contains(words)
   })
 }
 
 test "the strongest is given before the room, which is on top of the carrier too" with scenarios {
   arguments = "--make Spice --batch 30 --for body-oil --strength 5.0 --in jojoba --more 'Rose otto'"
-  blend(stock + products, arguments, run => {
+  blend(concentrates + products, arguments, run => {
     expect run.exit_code == 0
     expect run.stdout == """
       Spice at 5% in Jojoba, for Body oil: 30.00 g, weighed to 0.01 g
@@ -792,7 +745,7 @@ test "the strongest is given before the room, which is on top of the carrier too
 
 test "the strongest is given for a blend that fails, and depends on the batch" with scenarios {
   arguments = "--make Spice --batch 10 --for 'Body oil' --strength 15 --in Jojoba"
-  blend(stock + products, arguments, run => {
+  blend(concentrates + products, arguments, run => {
     expect run.exit_code == 1
     expect run.stdout == """
       Spice at 15% in Jojoba, for Body oil: 10.00 g, weighed to 0.01 g
@@ -821,7 +774,7 @@ test "the strongest is given for a blend that fails, and depends on the batch" w
 
 test "a carrier that's in the formula has its own line, which isn't blend" with scenarios {
   arguments = "--make Spice --batch 20 --for 'Lip balm' --strength 2.5 --in Cedar"
-  blend(stock + products, arguments, run => {
+  blend(concentrates + products, arguments, run => {
     expect run.exit_code == 1
     expect run.stdout == """
       Spice at 2.5% in Cedar, for Lip balm: 20.00 g, weighed to 0.01 g
@@ -854,7 +807,7 @@ test "a carrier that's in the formula has its own line, which isn't blend" with 
 
 test "the strongest may be above a strength that the carrier fails" with scenarios {
   arguments = "--make Woods --batch 10 --strength 10 --in 'Clove macerate'"
-  blend(stock + products, arguments, run => {
+  blend(concentrates + products, arguments, run => {
     expect run.exit_code == 1
     expect run.stdout == """
       Woods at 10% in Clove macerate: 10.00 g, weighed to 0.01 g
@@ -883,17 +836,17 @@ test "the strongest may be above a strength that the carrier fails" with scenari
 }
 
 test "a carrier with no data has no strongest" with scenarios {
-  arguments = "--make Spice --batch 30 --for 'Body oil' --strength 5 --in 'Market oil'"
-  blend(stock + products, arguments, run => {
+  arguments = "--make Spice --batch 30 --for 'Body oil' --strength 5 --in 'Market amber'"
+  blend(concentrates + products, arguments, run => {
     expect run.exit_code == 1
     expect run.stdout == """
-      Spice at 5% in Market oil, for Body oil: 30.00 g, weighed to 0.01 g
+      Spice at 5% in Market amber, for Body oil: 30.00 g, weighed to 0.01 g
 
-        Ingredient    Weigh  Scale reads
-        Clove bud    0.15 g       0.15 g
-        Rose otto    0.06 g       0.21 g
-        Cedar        1.29 g       1.50 g
-        Market oil  28.50 g      30.00 g
+        Ingredient      Weigh  Scale reads
+        Clove bud      0.15 g       0.15 g
+        Rose otto      0.06 g       0.21 g
+        Cedar          1.29 g       1.50 g
+        Market amber  28.50 g      30.00 g
 
         Restricted        Level  Limit   Used
         methyl eugenol  0.0040%  0.01%  40.0%
@@ -905,47 +858,11 @@ test "a carrier with no data has no strongest" with scenarios {
 
       Strongest for this batch: none.
 
-      FAIL: no composition data for Market oil. The true levels may be higher.
+      FAIL: no composition data for Market amber. The true levels may be higher.
 
       """
   })
 }
-
-const trials = """
-  scale 0.01 g
-  limit 5% eugenol
-  material Clove bud
-    contains 72-88% eugenol
-  material Cedar
-    contains nothing restricted
-  material Sandalwood
-    contains nothing restricted
-  material Ambrette
-    contains nothing restricted
-  material Orris
-    density 0.8 g/ml
-    contains nothing restricted
-  material Jojoba
-    contains nothing restricted
-  blend Trial
-    5 g Clove bud
-    0.1 g Ambrette
-    94.9 g Cedar
-  blend Spice
-    20 g Clove bud
-    0.2 g Ambrette
-    0.25 ml Orris
-    79.6 g Cedar
-  blend Twins
-    0.2 g Ambrette
-    49.9 g Sandalwood
-    49.9 g Cedar
-  blend Layered
-    0.35 g Orris
-    39.65 g Trial
-    60 g Jojoba
-
-  """
 
 test "with --every-line, a line of nothing is raised and the heaviest is lowered" with scenarios {
   blend(trials, "--make Trial --batch 2 --every-line", run => {
@@ -1116,20 +1033,17 @@ test "a material doesn't get its data from one that's commented out" with scenar
 }
 
 test "a blend that's commented out isn't poured into the one above" with scenarios {
-  book = """
+  book = shelf + """
     scale 0.01 g
     limit 0.5% eugenol
-    material Clove bud
-      contains 72-88% eugenol
-    material Jojoba
-      contains nothing restricted
     blend Trial
       1 g Clove bud
       9 g Jojoba
     ##blend Old trial
       200 g Jojoba
     """
-  expect_mistake(book, "--make Trial --batch 10", "book:11: {cut_off} 10")
+  comment = line_with(book, "##blend")
+  expect_mistake(book, "--make Trial --batch 10", "book:{comment + 1}: {cut_off} {comment}")
 }
 
 test "other comments end nothing, and a whole block can be commented out" with scenarios {
@@ -1174,39 +1088,23 @@ test "other comments end nothing, and a whole block can be commented out" with s
   })
 }
 
-const balm_and_oil = """
-  scale 0.01 g
-  limit 0.5% eugenol
-  product Lip balm
-    allows 0.1% eugenol
-  product Body oil
-    allows 0.3% eugenol
-  material Clove bud
-    contains 72-88% eugenol
-  material Jojoba
-    contains nothing restricted
-  blend Trial
-    0.3 g Clove bud
-    99.7 g Jojoba
-  """
-
 test "a second product or oil doesn't take the place of the first" with scenarios {
   (option, first, second) =
     each(("--for", "Lip balm", "Body oil"), ("--more", "Clove bud", "Jojoba"))
   expect_mistake(
-    balm_and_oil,
-    "--make Trial --batch 10 {option} '{first}' {option} '{second}'",
+    concentrates + products,
+    "--make Spice --batch 10 {option} '{first}' {option} '{second}'",
     "{option} was given twice (see --help)",
   )
 }
 
 test "no option that takes a value can be given twice, even with the same value" with scenarios {
-  given = "--make Trial --batch 10 --for Body-oil --strength 50 --in Jojoba --more Jojoba"
+  given = "--make Spice --batch 10 --for Body-oil --strength 50 --in Jojoba --more Jojoba"
   words = given.words().list()
   index = 2 * each(0..words.size / 2)
   again = "{words[index]}{each(" ", "=")}{words[index + 1]}"
   expect_mistake(
-    balm_and_oil,
+    concentrates + products,
     each("{again} {given}", "{given} {again}"),
     "{words[index]} was given twice (see --help)",
   )
@@ -1317,7 +1215,7 @@ test "no kind of quotation mark keeps a substance from its limit" with scenarios
 }
 
 test "Turkish capitals don't keep a substance from its limit" with scenarios {
-  book = """
+  book = shelf + """
     scale 0.01 g
     limit 0.01% metil öjenol
     limit 2% geraniol
@@ -1325,8 +1223,6 @@ test "Turkish capitals don't keep a substance from its limit" with scenarios {
     material GÜL YAĞI
       contains 2% METİL ÖJENOL
       contains 15% GERANİOL
-    material Jojoba
-      contains nothing restricted
     blend Trial
       1 g Gül yağı
       9 g Jojoba
