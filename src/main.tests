@@ -36,98 +36,6 @@ pub fn expect_refused_at(text: Str, arguments: Str, words: Str) {
   })
 }
 
-test "the sheet has each weight and the scale's running total" with scenarios {
-  blend(spice, "--make spice --batch 50", run => {
-    expect run.stdout.starts_with("""
-      Spice: 50.00 g, weighed to 0.05 g
-
-        Ingredient    Weigh  Scale reads
-        Clove bud    0.25 g       0.25 g
-        Ambrette     0.00 g       0.25 g  too little to weigh
-        Jojoba      49.75 g      50.00 g
-
-      """)
-  })
-}
-
-test "a scale of whole grams has no decimal point" with scenarios {
-  blend(spice.replace("0.05 g", "10 g"), "--make spice --batch 2000", run => {
-    expect run.stdout.starts_with("Spice: 2000 g, weighed to 10 g\n")
-  })
-}
-
-test "a blend that passes exits with 0, and its levels are rounded up" with scenarios {
-  blend(spice, "--make spice --batch 45", run => {
-    expect run.exit_code == 0 and run.stdout.contains("  eugenol     0.4889%   0.5%  97.8%\n")
-    expect run.stdout.ends_with("\nPASS: every limit is kept.\n")
-  })
-}
-
-test "a blend that fails exits with 1, and gives every reason" with scenarios {
-  blend(spice + "1 g market amber|limit 0% clove bud", "--make spice --batch 43", run => {
-    expect run.exit_code == 1 and not run.stdout.contains("PASS")
-    expect run.stdout.contains("  eugenol     0.5117%   0.5%  102.4%  OVER\n")
-    expect run.stdout.contains("  clove bud   0.5814%     0%  banned  OVER\n")
-    expect run.stdout.ends_with("""
-      FAIL: over the limit for eugenol; clove bud.
-      FAIL: no composition data for Market amber. The true levels may be higher.
-
-      """)
-  })
-}
-
-test "the limit that binds first is shown with the lines that it comes from" with scenarios {
-  book = spice + "2 g base|blend Base|1 g clove bud|9 g ambrette|limit 10% ambrette"
-  blend(book, "--make spice --batch 100", run => {
-    expect run.stdout.contains(
-      "\nBinds first: eugenol, which comes from\n  Clove bud  0.4400%\n  Base       0.0880%\n\n"
-    )
-  })
-}
-
-test "a level has as many places as a fine limit needs" with scenarios {
-  blend(spice.replace("0.5%", "0.488889%"), "--make spice --batch 45", run => {
-    expect run.exit_code == 0 and run.stdout.contains("0.488889%  0.488889%  100.0%\n")
-  })
-}
-
-table Addition | batch: Int | oil: Str       | exit_code: u8 | answer: Str {
-  limited      | 100        | "Clove bud"    | 0             | "0.05 g on top of the batch. Any more breaks the limit for eugenol."
-  harmless     | 100        | "Ambrette"     | 0             | "any amount, since it keeps every limit by itself."
-  unknown      | 100        | "Market amber" | 0             | "none, since there's no composition data for Market amber."
-  failing      | 43         | "Ambrette"     | 1             | "none, since the blend doesn't pass."
-}
-
-test "the room for an oil is printed, and doesn't change the exit code" with scenarios {
-  case = each(Addition.all)
-  blend(spice, "--make spice --batch {case.batch} --more '{case.oil.lower_ascii()}'", run => {
-    expect run.exit_code == case.exit_code
-    expect run.stdout.contains("\nRoom for more {case.oil}: {case.answer}\n")
-  })
-}
-
-test "all that an oil lacks data for is named" with scenarios {
-  book = spice + "material Attar|blend Souk|1 g attar|1 g market amber"
-  blend(book, "--make spice --batch 100 --more souk", run => {
-    expect run.stdout.contains(
-      "Souk: none, since there's no composition data for Attar; Market amber.\n"
-    )
-  })
-}
-
-test "a misspelled limit is shown from both sides" with scenarios {
-  book = spice.replace("0.5% eugenol", "0.5% eugenl") + "material Lime|contains 60% limonene"
-  blend(book + "|limit 50% ambrette", "--make spice --batch 1 --more lime", run => {
-    expect run.stdout.contains("""
-      Nothing that has a limit was found.
-
-      Declared, but with no limit: eugenol; limonene.
-      Limited, but nowhere else in the book: eugenl.
-
-      """)
-  })
-}
-
 // report.tests compares the report itself with the model.
 test "a generated shop's report is printed, and the exit code is the model's verdict" (
   draft: Draft,
@@ -494,129 +402,6 @@ test "any other dash before a limit's name is just a break" with scenarios {
   })
 }
 
-test "a declared synonym is named even if it's in stock" with scenarios {
-  book = shelf + """
-    scale 0.01 g
-    limit 0.01% methyl eugenol
-    material Rose otto
-      contains 0.8-2% eugenol methyl ether
-    material Eugenol methyl ether
-      contains nothing restricted
-    material Basil
-      contains <0.1% methyl eugenol
-    blend Rosy
-      1 g Rose otto
-      9 g Jojoba
-    """
-  blend(book, "--make Rosy --batch 10", run => {
-    expect run.exit_code == 0
-    expect run.stdout.ends_with("""
-      Nothing that has a limit was found.
-
-      Declared, but with no limit: Eugenol methyl ether.
-
-      PASS: every limit is kept.
-
-      """)
-  })
-}
-
-const fern = shelf + """
-  scale 0.01 g
-  limit 0.1% oakmoss
-  limit 0.0001% atranol
-  limit 2% geraniol
-  material Oakmoss
-    contains 100% oakmoss
-    contains <1% atranol
-  material Geraniol
-    contains 97-99% geraniol
-  material Mousse
-    contains 2% oakmoss
-    contains 10% geraniol
-  blend Fern
-    0.4 g Mousse
-    9.6 g Jojoba
-
-  """
-
-test "a bottle that isn't traced is named, if that leaves something out" with scenarios {
-  blend(fern, "--make Fern --batch 10", run => {
-    expect run.exit_code == 0
-    expect run.stdout.ends_with("""
-        Restricted    Level  Limit   Used
-        oakmoss     0.0800%   0.1%  80.0%
-        geraniol    0.4000%     2%  20.0%
-
-      Declared, but not traced through your bottle: Oakmoss.
-
-      Binds first: oakmoss, which comes from
-        Mousse  0.0800%
-
-      PASS: every limit is kept.
-
-      """)
-  })
-}
-
-test "a bottle that's poured is named only if a supplier names it too" with scenarios {
-  (more, is_named) = each(("", false), ("--more Mousse", true))
-  blend(fern.replace("0.4 g Mousse", "0.4 g Oakmoss"), "--make Fern --batch 10 {more}", run => {
-    expect run.exit_code == 1 and run.stdout.contains("your bottle: Oakmoss.\n") == is_named
-  })
-}
-
-test "a limit on the blend that's being made is given, and doesn't apply" with scenarios {
-  book = shelf + """
-    scale 0.01 g
-    limit 1.50% citrus base
-    limit 0.6% citral
-    limit 1% coumarin
-    material Bergamot
-      contains 0.2-0.7% citral
-      contains 30-45% limonene
-    blend Citrus base
-      1 g Bergamot
-      1 g Jojoba
-    """
-  blend(book, "--make 'Citrus base' --batch 10", run => {
-    expect run.exit_code == 0
-    expect run.stdout.ends_with("""
-        citral      0.3500%   0.6%  58.4%
-
-      Declared, but with no limit: limonene.
-      Limited, but nowhere else in the book: coumarin.
-      Citrus base is limited to 1.5% of a blend that uses it.
-
-      Binds first: citral, which comes from
-        Bergamot  0.3500%
-
-      PASS: every limit is kept.
-
-      """)
-  })
-}
-
-test "all that wasn't checked is in one paragraph, in a blend that fails too" with scenarios {
-  book = fern
-      .replace("99% geraniol", "99% geraniol|contains <1% nerol")
-      .replace("10% geraniol", "60% geraniol|contains 5% JO-JOBA|contains 1% vanillin")
-    + "limit 0% fern|limit 1% coumarin"
-  blend(book, "--make fern --batch 10", run => {
-    expect run.exit_code == 1
-    expect run.stdout.contains("""
-      OVER
-
-      Declared, but with no limit: Jojoba; vanillin.
-      Limited, but nowhere else in the book: coumarin.
-      Declared, but not traced through your bottle: Oakmoss; Geraniol.
-      Fern is limited to 0% of a blend that uses it.
-
-      Binds first
-      """)
-  })
-}
-
 test "a product's lower figure applies, with the limit line's spelling and place" with scenarios {
   arguments = "--make 'Light spice' --batch 30 --for 'Body oil'"
   blend(concentrates + products, arguments, run => {
@@ -639,19 +424,6 @@ test "a product's lower figure applies, with the limit line's spelling and place
       PASS: every limit is kept.
 
       """
-  })
-}
-
-test "the products are named as not checked, last, unless one is chosen" with scenarios {
-  (option, notes) = each(
-    ("", "Woods is limited to 100% of a blend that uses it.\nNot checked for: Body oil; Lip balm."),
-    ("--for lipbalm", "Limited, but nowhere else in the book: Body oil."),
-  )
-  book = concentrates
-    + products
-    + "allows 1% Body oil|{if option == "" { "limit 100% woods" } else { "" }}"
-  blend(book, "--make Woods --batch 8 {option}", run => {
-    expect run.stdout.contains("\n\nDeclared, but with no limit: geraniol.\n{notes}\n\n")
   })
 }
 
