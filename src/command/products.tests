@@ -42,3 +42,8 @@ test "in a product, all of the sheet counts toward a limit on the blend" {
     },
   )
 }
+
+test "a book may do without limit lines" {
+  book = "scale 1 g|material m|contains 1% x|blend a|1 g m|product Bare|product Soap|allows 1% x"
+  blend(book, "--make a --batch 1 --for soap", run => { expect run.exit_code == 0 })
+}
