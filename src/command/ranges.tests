@@ -69,3 +69,8 @@ test "a pasted percent sign or hyphen doesn't hide eugenol in a name" {
   text = each("5% citral, 80\u{ff05}", "72% \u{2010} 88")
   expect_refused_at(carnation.replace("72-88%", text), "--make Carnation --batch 30", text)
 }
+
+test "a material whose bottoms add up to more than 100% is refused, even if it isn't reached" {
+  book = carnation + "material Unused|contains 60% Clove bud|contains 50-55% eugenol"
+  expect_refused_at(book, "--make Light --batch 10", "50-55%")
+}

@@ -1,7 +1,7 @@
 // Books that get no sheet. Ranges, stray percentages and comments have files of their own.
 import server/scenarios
 import ../main { expect_mistake, expect_refused_at, line_with }
-import ./books { carnation, spice }
+import ./books { carnation, shelf, spice }
 
 with scenarios
 
@@ -32,5 +32,36 @@ test "a volume with no density is refused at its line" {
     book,
     "--make spice --batch 1",
     "book:{line_with(book, "1 ml ambrette")}: Ambrette is in ml, but has no density",
+  )
+}
+
+test "a line with a direction mark is refused, unless it's a comment" {
+  mark = each("\u{200e}", "\u{200f}", "\u{202a}", "\u{202c}", "\u{2066}")
+  book = carnation + "# Pasted{mark}|material Rose{mark}"
+  expect_mistake(
+    book,
+    "--make Light --batch 10",
+    "book:{line_with(book, "Rose")}: the line has a control character",
+  )
+}
+
+test "a circle of blends is refused, and its steps are named" {
+  book = shelf + """
+    scale 0.01 g
+    limit 0.5% eugenol
+    blend Spice
+      1 g Clove bud
+      9 g Woods
+    blend Woods
+      1 g Spice
+      9 g Cedar
+    blend Evening
+      1 g Spice
+      99 g Jojoba
+    """
+  expect_mistake(
+    book,
+    "--make Evening --batch 10",
+    "book:{line_with(book, "blend Spice")}: Spice contains itself: Spice > Woods > Spice",
   )
 }

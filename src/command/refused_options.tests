@@ -19,7 +19,7 @@ test "a batch has to weigh something" {
 
 test "a batch that the scale can't show is refused" {
   message = "the batch isn't a whole number of the scale's steps"
-  expect_mistake(spice, "--make spice --batch 1.01", message)
+  expect_mistake(spice, "--make spice --batch {each("1.01", "10.02")}", message)
 }
 
 test "it's a mistake if the heaviest line can't spare the steps" {

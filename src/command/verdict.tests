@@ -1,7 +1,7 @@
 // The levels, the limit that binds first and the verdict.
 import server/scenarios
 import ../main { blend }
-import ./books { spice }
+import ./books { shelf, spice }
 
 with scenarios
 
@@ -37,5 +37,43 @@ test "a blend that fails exits with 1, and gives every reason" {
       FAIL: no composition data for Market amber. The true levels may be higher.
 
       """)
+  })
+}
+
+test "a ban binds first, even at a trace and beside a limit that's far over" {
+  book = shelf + """
+    scale 0.01 g
+    limit 0.5% eugenol
+    limit 0% atranol
+    material Oakmoss
+      contains <0.001% atranol
+    blend Souk
+      1 g Clove bud
+      0.1 g Oakmoss
+      0.9 g Market amber
+      8 g Jojoba
+    """
+  blend(book, "--make Souk --batch 10", run => {
+    expect run.exit_code == 1
+    expect run.stdout == """
+      Souk: 10.00 g, weighed to 0.01 g
+
+        Ingredient     Weigh  Scale reads
+        Clove bud     1.00 g       1.00 g
+        Oakmoss       0.10 g       1.10 g
+        Market amber  0.90 g       2.00 g
+        Jojoba        8.00 g      10.00 g
+
+        Restricted    Level  Limit     Used
+        eugenol     8.8000%   0.5%  1760.0%  OVER
+        atranol     0.0001%     0%   banned  OVER
+
+      Binds first: atranol, which comes from
+        Oakmoss  0.0001%
+
+      FAIL: over the limit for eugenol; atranol.
+      FAIL: no composition data for Market amber. The true levels may be higher.
+
+      """
   })
 }
