@@ -68,13 +68,6 @@ test "a hyphen after a percentage needs a top, and only one" {
   expect is_refused("material a|contains {text}", "72-88%")
 }
 
-test "other stray words stay in the name" {
-  name = each("to 88 b", "b - by GC", "to 88 percent b")
-  book = book_of("material a|contains 72% {name}")
-  book.check_names()
-  expect book.entries["a"].makeup is :composition([only]) and only.name == Name(name)
-}
-
 test "a line in the wrong place is refused" {
   expect is_refused(each("1 g a", "blend a|limit 1% b|1 g b"), "expected scale")
   expect is_refused("material a|1 g b", "expected density")
@@ -147,13 +140,6 @@ test "a malformed or repeated product or allows line is refused" {
   expect is_refused("product p|allows {text}", "allows 0.5%")
   expect is_refused("product Body oil|product body-OIL", "already a product, at book:1")
   expect is_refused("product p|allows 1% a b|allows 2% AB", "already has a limit")
-}
-
-test "a name with a % on an allows line needs a material or a blend, and a product won't do" {
-  start = "product p|product q|allows 0.5% "
-  book_of(start + "1% x|material 1% x").check_names()
-  book = book_of(start + each("1% x", "1% x|product 1% x", "- 1% x|material 1% x"))
-  expect book.check_names() fails Mistake { place: some(Place { line: 3, .. }), .. }
 }
 
 table Kind | first_line: Str | second_line: Str {

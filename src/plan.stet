@@ -10,6 +10,7 @@ import ./own_limit
 import ./quantities { Amount }
 import ./room { Room }
 import ./sheet { Sheet }
+import ./stray_percent { has_stray_percentage }
 import ./strongest { Tenths, is_strongest }
 import ./trace { Trace }
 import ./unchecked { Unchecked }
@@ -201,9 +202,9 @@ pub fn Plan.new(
   }
 
   // No percentage is hiding in a name, where it would keep a substance from its limit.
-  claim if succeeds { not book.has_stray_percentage() }
+  claim if succeeds { not has_stray_percentage(book) }
 
-  book.check_names()
+  stray_percent.check_names(book)
   resolution = book.resolution
     else fail Mistake { message: "the book needs a line like 'scale 0.01 g'" }
 
