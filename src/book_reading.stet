@@ -36,14 +36,7 @@ fn has_line_break(text: Str) -> Bool {
 // Whether a line is a block's first, commented out once or more, as in "# # blend Old trial".
 fn is_commented_first_line(line: Str) -> Bool {
   (signs, rest) = unicode.split_prefix_where(line, char => char is '#' | ' ')
-  (word, _) = rest.cut(' ')
-  signs.has('#') and word is "material" | "blend" | "product"
-}
-
-const outside_rule = "expected scale, limit, material, blend or product"
-
-fn cut_off_by(comment_line: Int) -> BadLine {
-  bad("{outside_rule}, since a block ends at the comment on line {comment_line}")
+  signs.has('#') and first_word(rest).0 is "material" | "blend" | "product"
 }
 
 fn Book.add_line(edit self, line: Str, place: Place, edit block: Block) {
@@ -56,8 +49,7 @@ fn Book.add_line(edit self, line: Str, place: Place, edit block: Block) {
     fail bad("the line has a control character")
   }
 
-  (word, after) = line.cut(' ')
-  rest = after else ""
+  (word, rest) = first_word(line)
   match word {
     "scale" => {
       @set_resolution(rest)
@@ -70,25 +62,52 @@ fn Book.add_line(edit self, line: Str, place: Place, edit block: Block) {
     "material" => block = :entry(@add_entry(Entry { name: Name(rest), makeup: :no_data, place }))
     "blend" => block = :entry(@add_entry(Entry { name: Name(rest), makeup: :formula([]), place }))
     "product" => block = :product(@add_product(Name(rest), place))
-    "allows" => {
-      if block is :commented_out(first_line) { fail cut_off_by(first_line) }
-      :product(key) = block else fail bad("only a product has 'allows' lines")
+    else => @add_to_block(block, line, place)
+  }
+}
+
+// Returns a line's first word, and all that follows it.
+fn first_word(line: Str) -> (Str, Str) {
+  (word, rest) = line.cut(' ')
+  (word, rest else "")
+}
+
+const outside_rule = "expected scale, limit, material, blend or product"
+
+// Adds a line that belongs to the block above it.
+fn Book.add_to_block(edit self, block: Block, line: Str, place: Place) {
+  match block {
+    :commented_out(first_line) =>
+      fail bad("{outside_rule}, since a block ends at the comment on line {first_line}")
+    :outside | :entry(_) if first_word(line).0 == "allows" =>
+      fail bad("only a product has 'allows' lines")
+    :outside => fail bad(outside_rule)
+    :product(key) => {
       edit product = @products.get(key) else panic("the open product was added")
-      add_limit(edit product.limits, read_limit(word, rest, place))
+      product.add_line(line, place)
     }
-    else => match block {
-      :outside => fail bad(outside_rule)
-      :commented_out(first_line) => fail cut_off_by(first_line)
-      :product(_) => fail bad("a product takes only lines like 'allows 0.5% eugenol'")
-      :entry(key) => {
-        edit entry = @entries.get(key) else panic("the open entry was added")
-        match word {
-          "density" => entry.set_density(rest)
-          "contains" => entry.add_constituent(rest, place)
-          else => entry.add_ingredient(line, place)
-        }
-      }
+    :entry(key) => {
+      edit entry = @entries.get(key) else panic("the open entry was added")
+      entry.add_line(line, place)
     }
+  }
+}
+
+fn Product.add_line(edit self, line: Str, place: Place) {
+  (word, rest) = first_word(line)
+  if word != "allows" {
+    fail bad("a product takes only lines like 'allows 0.5% eugenol'")
+  }
+
+  add_limit(edit @limits, read_limit(word, rest, place))
+}
+
+fn Entry.add_line(edit self, line: Str, place: Place) {
+  (word, rest) = first_word(line)
+  match word {
+    "density" => @set_density(rest)
+    "contains" => @add_constituent(rest, place)
+    else => @add_ingredient(line, place)
   }
 }
 
