@@ -171,26 +171,11 @@ fn Entry.set_density(edit self, text: Str) {
     else fail bad("expected a line like 'density 0.95 g/ml', with {amount_rule}")
 }
 
-// Turns "72% - 88% eugenol" into "72 - 88% eugenol".
-fn without_bottom_sign(text: Str) -> Text {
-  (bottom, after) = text.cut('%')
-  if after is some(rest) and rest.trim_start().starts_with("-") { bottom + rest } else { text }
-}
-
 fn read_constituent(text: Str, place: Place) -> Constituent {
-  plain = without_bottom_sign(text)
-  measure = Measure.split(plain)
-  name = Name(measure.name)
-
-  // A hyphen after a percentage begins a top, so no kind of dash can begin the name.
-  if Range.read(measure.number) is some(range)
-      and measure.unit == "%"
-      and name.key != ""
-      and not name.begins_with_dash {
-    return Constituent { name, range, place }
-  }
-
-  fail bad("expected a line like 'contains 72-88% eugenol', from 0 to 100% in up to 9 places")
+  (range, name) = read_range_and_name(text) else fail bad(
+    "expected a line like 'contains 72-88% eugenol', from 0 to 100% in up to 9 places"
+  )
+  Constituent { name, range, place }
 }
 
 fn Entry.add_constituent(edit self, text: Str, place: Place) {

@@ -13,26 +13,10 @@ pub fn read_amount(text: Str) -> Amount? { Amount.of(try Millionths.read(text)) 
 
 pub fn read_percent(text: Str) -> Percent? { Percent.of(try Billionths.read(text)) }
 
-// How much of something a supplier says that a material has.
-pub data Range { bottom: Percent, top: Percent } where bottom <= top
-
-// Reads "5", "72-88" or "<0.1".
-pub fn Range.read(text: Str) -> Range? {
-  if text.strip_prefix("<") is some(top) {
-    return Range { bottom: 0, top: try read_percent(top.trim()) }
-  }
-
-  (first, second) = text.cut('-')
-  bottom = try read_percent(first.trim())
-  top = try read_percent((second else first).trim())
-  if bottom > top { return none }
-  Range { bottom, top }
-}
-
-// A text such as "2.5 g Rose otto" or "72-88% eugenol", in its three parts. Any may be empty.
+// A text such as "2.5 g Rose otto" or "0.5% eugenol", in its three parts. Any may be empty.
 pub data Measure { number: Str, unit: Str, name: Str }
 
-const number_bytes = ascii_set("0123456789.-< ")
+const number_bytes = ascii_set("0123456789.- ")
 
 pub fn Measure.split(text: Str) -> Measure {
   end = text.bytes.skip(0, number_bytes)
