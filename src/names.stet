@@ -108,9 +108,3 @@ fn is_dash(char: Char) -> Bool {
     else => unicode.category(char) is :dash_punctuation
   }
 }
-
-test "case and spacing don't make a different name" {
-  expect Name(" Clove \u{a0} BUD").key == Name("clove bud").key
-  expect Name("Néroli").key == Name("NE\u{301}ROLI").key
-  expect Name(" Clove  Bud").text == "Clove Bud"
-}

@@ -3,6 +3,12 @@ import ./dilution { Dilution }
 import ./helpers { book_of }
 import ./plan { Plan }
 
+test "case and spacing don't make a different name" {
+  expect Name(" Clove \u{a0} BUD").key == Name("clove bud").key
+  expect Name("Néroli").key == Name("NE\u{301}ROLI").key
+  expect Name(" Clove  Bud").text == "Clove Bud"
+}
+
 fn chars_with(property: Str) -> List<Char> {
   ranges = unicode.property_ranges(property) else panic("it's a property")
   var chars = List<Char>()
