@@ -2,70 +2,33 @@ import unicode
 
 // The name of a material, a blend or a substance. Names with the same key mean the same thing.
 pub type Name {
-  pub readonly text: Text,
+  pub readonly text: Text,  // as it was typed, but with single spaces
   pub readonly key: Text,
+
+  // The key has no dashes, but one that follows a percentage may be the middle of a range, as in
+  // "0.5% - 1% eugenol". range.stet and stray_percent.stet use this to refuse such a line.
   pub readonly begins_with_dash: Bool,
 }
 
 pub Name is Equal
 
 pub fn Name.new(typed: Str) -> Name {
+  // This comes first, since the later passes know only the plain form of each dash and mark.
   plain = as_read(typed)
-  joined = with_quotes_merged(without_breaks(plain))
+
+  // Breaks go next, so that they don't split a run of quotation marks or of footnote marks.
+  unbroken = without_breaks(plain)
+  singly_quoted = with_quotes_merged(unbroken)
+  unmarked = without_footnote(singly_quoted)
+
+  // This takes accented letters apart, so it comes before `name_key`, which puts them in one form.
+  undotted = with_one_i(unmarked)
+
   Name {
     text: unicode.words(typed).join(" "),
-    key: unicode.name_key(with_one_i(without_footnote(joined))),
+    key: unicode.name_key(undotted),
     begins_with_dash: unicode.trim(plain).starts_with("-"),
   }
-}
-
-// Suppliers break a name wherever they like, so its spaces and dashes are dropped. A run of them
-// between two digits leaves one space, which keeps Base 1-2 apart from Base 12.
-fn without_breaks(plain: Str) -> Text {
-  var joined = "", is_after_digit = false, is_after_break = false
-  for char in plain.chars {
-    if char == '-' or char.is_space() {
-      is_after_break = true
-      continue
-    }
-
-    is_digit = unicode.is_digit(char)
-    if is_after_digit and is_after_break and is_digit { joined.push(' ') }
-    joined.push_char(char)
-    is_after_digit = is_digit
-    is_after_break = false
-  }
-
-  joined
-}
-
-// A run of quotation marks is one mark, even if it had breaks in it.
-fn with_quotes_merged(joined: Str) -> Text {
-  var merged = ""
-  for char in joined.chars {
-    if not (char == '\'' and merged.ends_with("'")) { merged.push_char(char) }
-  }
-
-  merged
-}
-
-// Suppliers star their allergens. Such marks only go from the end, since Base 1.5 isn't Base 15.
-fn without_footnote(joined: Str) -> Str {
-  unicode.split_suffix_where(joined, char => char is '*' | '†' | '‡' | '.' | ',' | ';' | ':').0
-}
-
-const dot_above: Char = '\u{307}'
-
-// Turkish pairs İ with i and I with a dotless i, which `name_key` keeps apart. So no dot on an i
-// counts, though its other accents do.
-fn with_one_i(joined: Str) -> Text {
-  var same = "", is_on_i = false
-  for char in unicode.nfd(joined).replace("\u{131}", "i").chars {
-    if unicode.category(char) is not :nonspacing_mark { is_on_i = char is 'I' | 'i' }
-    if not (is_on_i and char == dot_above) { same.push_char(char) }
-  }
-
-  same
 }
 
 // Drops what a reader wouldn't take for a difference in spelling. Text that's pasted from a
@@ -84,6 +47,55 @@ fn as_read(typed: Str) -> Text {
   }
 
   plain
+}
+
+// Suppliers break a name wherever they like, so its spaces and dashes are dropped. A run of them
+// between two digits leaves one space, which keeps Base 1-2 apart from Base 12.
+fn without_breaks(plain: Str) -> Text {
+  var unbroken = "", is_after_digit = false, is_after_break = false
+  for char in plain.chars {
+    if char == '-' or char.is_space() {
+      is_after_break = true
+      continue
+    }
+
+    is_digit = unicode.is_digit(char)
+    if is_after_digit and is_after_break and is_digit { unbroken.push(' ') }
+    unbroken.push_char(char)
+    is_after_digit = is_digit
+    is_after_break = false
+  }
+
+  unbroken
+}
+
+// A run of quotation marks is one mark, even if it had breaks in it.
+fn with_quotes_merged(name: Str) -> Text {
+  var merged = ""
+  for char in name.chars {
+    if not (char == '\'' and merged.ends_with("'")) { merged.push_char(char) }
+  }
+
+  merged
+}
+
+// Suppliers star their allergens. Such marks only go from the end, since Base 1.5 isn't Base 15.
+fn without_footnote(name: Str) -> Str {
+  unicode.split_suffix_where(name, char => char is '*' | '†' | '‡' | '.' | ',' | ';' | ':').0
+}
+
+const dot_above: Char = '\u{307}'
+
+// Turkish pairs İ with i and I with a dotless i, which `name_key` keeps apart. So no dot on an i
+// counts, though its other accents do.
+fn with_one_i(name: Str) -> Text {
+  var same = "", is_on_i = false
+  for char in unicode.nfd(name).replace("\u{131}", "i").chars {
+    if unicode.category(char) is not :nonspacing_mark { is_on_i = char is 'I' | 'i' }
+    if not (is_on_i and char == dot_above) { same.push_char(char) }
+  }
+
+  same
 }
 
 table is_quote(char: Char) -> Bool {
