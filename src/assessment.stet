@@ -2,11 +2,9 @@
 import big { Integer }
 import ./book { Limit }
 import ./expansion { Shares }
+import ./quantities { hundred_percent }
 import ./sheet { Sheet }
 import ./trace { Trace }
-
-// 100%, in a Percent's units.
-pub const hundred_percent = 100_000_000_000
 
 // How a sheet stands against one limit. What counts toward it weighs `load / shares.whole`
 // micrograms, and `shares` has a part for each line of the sheet.
@@ -24,13 +22,18 @@ pub type Assessment {
   }
 
 pub spec fn exact_load(sheet: Sheet, shares: Shares) -> Int {
-  range_list(0, sheet.weights.size).sum(line => line_load(sheet, shares, line))
+  total_load(sheet.weights.map(weight => weight.units), shares)
 }
 
-spec fn line_load(sheet: Sheet, shares: Shares, line: Int) -> Int {
-  weight = sheet.weights.get(line) else return 0
+// The load of the first lines, if they had these weights.
+pub spec fn total_load(weights: [Int], shares: Shares) -> Int {
+  range_list(0, weights.size).sum(line => line_load(weights, shares, line))
+}
+
+spec fn line_load(weights: [Int], shares: Shares, line: Int) -> Int {
+  weight = weights.get(line) else return 0
   part = shares.parts.get(line) else return 0
-  weight.units * part.value()
+  weight * part.value()
 }
 
 // The weight that counts toward a limit, over the weight of all the lines, is at most the limit.
@@ -58,29 +61,31 @@ pub fn Assessment.new(
     == ((every i in 0..limits.size { keeps(sheet, expanded[i], limits[i]) })
       and (every item in trace.items { item.contents is not :no_data }))
 
+  weights = sheet.micrograms()
   levels = List.filled_by(limits.size, i => Level {
     limit: limits[i],
     shares: expanded[i],
-    load: load_of(sheet, expanded[i]),
+    load: load_of(weights, expanded[i]),
   })
 
   Assessment { sheet, levels, without_data: trace.without_data() }
 }
 
-// Returns what one line of the sheet adds to a level's load.
-pub fn load_from(sheet: Sheet, shares: Shares, line: Size) -> Integer {
-  require line < sheet.weights.size, line < shares.parts.size
-  claim result.value() == line_load(sheet, shares, line)
+// Returns what this weight of one line adds to a level's load.
+pub fn load_from(weight: Int, shares: Shares, line: Size) -> Integer {
+  require line < shares.parts.size
+  claim result.value() == weight * shares.parts[line].value()
 
-  shares.parts[line].to_integer().mul_int(sheet.weights[line].units)
+  shares.parts[line].to_integer().mul_int(weight)
 }
 
-fn load_of(sheet: Sheet, shares: Shares) -> Integer {
-  require shares.parts.size == sheet.weights.size
-  claim result.value() == exact_load(sheet, shares)
+// The weights are in any one unit, and may stop short of the carrier's line.
+pub fn load_of(weights: [Int], shares: Shares) -> Integer {
+  require weights.size <= shares.parts.size
+  claim result.value() == total_load(weights, shares)
 
   var load = Integer.from_int(0)
-  for line in 0..sheet.weights.size { load = load.add(load_from(sheet, shares, line)) }
+  for line, weight in weights { load = load.add(load_from(weight, shares, line)) }
 
   load
 }
@@ -92,26 +97,40 @@ pub fn Level.full_load(self, sheet: Sheet) -> Integer {
   @shares.whole.to_integer().mul_int(sheet.batch.units)
 }
 
-// Returns how far the load is below the limit, times `hundred_percent`. It's negative if it's over.
+// Returns how far a load is below this limit, in a mixture of this weight, times `hundred_percent`.
+// It's negative if the load is over.
+pub fn Level.slack_for(self, load: Integer, weight: Integer) -> Integer {
+  claim result.value()
+    == @limit.most.units * weight.value() * @shares.whole.value() - load.value() * hundred_percent
+
+  allowed = @shares.whole.to_integer().mul(weight).mul_int(@limit.most.units)
+  allowed.sub(load.mul_int(hundred_percent))
+}
+
+// The same, for the sheet that was assessed.
 pub fn Level.slack(self, sheet: Sheet) -> Integer {
   claim result.value()
     == @limit.most.units * sheet.batch.units * @shares.whole.value()
       - @load.value() * hundred_percent
 
-  @full_load(sheet).mul_int(@limit.most.units).sub(@load.mul_int(hundred_percent))
+  @slack_for(@load, Integer.from_int(sheet.batch.units))
 }
 
 pub fn Level.is_found(self) -> Bool { @load.compare(Integer.from_int(0)) > 0 }
 
-pub fn Level.is_over(self, sheet: Sheet) -> Bool { @slack(sheet).negative }
+// Whether this limit allows a load in a sheet's batch. Every verdict is decided here.
+fn Level.allows(self, load: Integer, sheet: Sheet) -> Bool {
+  @slack_for(load, Integer.from_int(sheet.batch.units)).sign() >= 0
+}
+
+pub fn Level.is_over(self, sheet: Sheet) -> Bool { not @allows(@load, sheet) }
 
 // Whether another sheet of the same lines keeps this limit.
 pub fn Level.is_kept_by(self, other: Sheet) -> Bool {
   require @shares.parts.size == other.weights.size
   claim result == keeps(other, @shares, @limit)
 
-  allowed = @full_load(other).mul_int(@limit.most.units)
-  load_of(other, @shares).mul_int(hundred_percent).compare(allowed) <= 0
+  @allows(load_of(other.micrograms(), @shares), other)
 }
 
 pub fn Assessment.passes(self) -> Bool {

@@ -3,7 +3,7 @@ part book_reading
 
 import unicode
 import ./names { Name }
-import ./quantities { Amount, Billionths, Measure, Percent, read_amount, read_percent }
+import ./quantities { Amount, Measure, Percent, hundred_percent, read_amount, read_percent }
 import ./range { Range, read_range_and_name }
 
 pub data Place { file: Text, line: Int }

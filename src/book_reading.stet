@@ -195,7 +195,7 @@ fn Entry.add_constituent(edit self, text: Str, place: Place) {
       }
 
       listed.push(added)
-      if listed.sum(each => each.range.bottom.units) > Billionths(100).units {
+      if listed.sum(each => each.range.bottom.units) > hundred_percent {
         fail bad("the bottoms of the ranges add up to more than 100%")
       }
     }

@@ -9,6 +9,9 @@ pub type Amount = Millionths where it > 0
 // By weight.
 pub type Percent = Billionths where 0 <= it <= 100
 
+// 100%, in a Percent's units.
+pub const hundred_percent = 100_000_000_000
+
 pub fn read_amount(text: Str) -> Amount? { Amount.of(try Millionths.read(text)) }
 
 pub fn read_percent(text: Str) -> Percent? { Percent.of(try Billionths.read(text)) }

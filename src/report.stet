@@ -1,10 +1,10 @@
 // Words what's printed.
 import big { Integer }
 import unicode
-import ./assessment { Assessment, Level, exact_load, hundred_percent, keeps, load_from }
+import ./assessment { Assessment, Level, exact_load, keeps, load_from }
 import ./binding
 import ./plan { Plan }
-import ./quantities { Millionths, Percent }
+import ./quantities { Millionths, Percent, hundred_percent }
 import ./sheet { Sheet }
 
 pub fn text(plan: Plan) -> Text {
@@ -183,7 +183,7 @@ fn first_limit(plan: Plan) -> Text {
   places = level_places(plan.assessment.levels)
   var rows = List<List<Text>>()
   for line, name in plan.lines {
-    load = load_from(sheet, level.shares, line)
+    load = load_from(sheet.weights[line].units, level.shares, line)
     if not load.is_zero() {
       rows.push([name.text, percent(load, level.full_load(sheet), places)])
     }

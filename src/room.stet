@@ -1,7 +1,8 @@
 // Finds how much of an oil can be poured on top of a weighed batch.
 import big { Integer }
-import ./assessment { Assessment, Level, hundred_percent }
+import ./assessment { Assessment, Level }
 import ./expansion { Shares }
+import ./quantities { hundred_percent }
 import ./sheet { Sheet }
 import ./trace { Trace }
 

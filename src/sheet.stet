@@ -20,6 +20,8 @@ pub type Sheet {
   claim @weights.sum(weight => weight.units) == @batch.units
   claim every weight in @weights { weight >= 0 and weight.units % @resolution.units == 0 }
 
+pub fn Sheet.micrograms(self) -> List<Int> { @weights.map(weight => weight.units) }
+
 // Whether each weight is less than one step from its exact share of these masses.
 pub spec fn Sheet.follows(self, masses: [Int]) -> Bool {
   @weights.size == masses.size and every i in 0..masses.size {

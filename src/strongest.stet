@@ -1,7 +1,7 @@
 // Finds the strongest that a batch can be made. Rounding, and the carrier's own substances, can
 // fail a strength that's weaker than one that passes, so each is tried from the top.
 import big { Integer }
-import ./assessment { Assessment, Level, hundred_percent, keeps }
+import ./assessment { Assessment, Level, keeps, load_of, total_load }
 import ./dilution { Strength, total_mass }
 import ./formula { Mass }
 import ./quantities { Millionths }
@@ -18,22 +18,11 @@ pub fn strength_of(tenths: Tenths) -> Strength {
   one_tenth * tenths
 }
 
-// What one of the blend's lines adds toward a limit, times the shares' `whole`.
-spec fn mass_load(masses: [Int], level: Level, line: Int) -> Int {
-  mass = masses.get(line) else return 0
-  part = level.shares.parts.get(line) else return 0
-  mass * part.value()
-}
-
-spec fn exact_blend_load(level: Level, masses: [Int]) -> Int {
-  range_list(0, masses.size).sum(line => mass_load(masses, level, line))
-}
-
 // The blend's level times the strength, plus the carrier's times the rest, is at most the limit.
 // Both sides are multiplied by all the denominators.
 spec fn keeps_unrounded(level: Level, masses: [Int], tenths: Int) -> Bool {
   carrier = level.shares.parts.get(masses.size) else return false
-  from_blend = tenths * exact_blend_load(level, masses)
+  from_blend = tenths * total_load(masses, level.shares)
   from_carrier = (1_000 - tenths) * masses.sum() * carrier.value()
   (from_blend + from_carrier) * 100 * 1_000_000_000
     <= level.limit.most.units * 1_000 * masses.sum() * level.shares.whole.value()
@@ -80,7 +69,7 @@ pub fn find(assessment: Assessment, masses: [Mass], needs_every_line: Bool) -> T
 
   if not assessment.without_data.is_empty() { return none }
   asked = assessment.sheet
-  slacks = assessment.levels.map(level => Slack(level, masses))
+  extremes = assessment.levels.map(level => Extremes(level, masses))
 
   // A limit that one rounding broke is likely to stop the next, so it's checked first.
   var suspects = List<Size>()
@@ -89,7 +78,7 @@ pub fn find(assessment: Assessment, masses: [Mass], needs_every_line: Bool) -> T
       not will_do(assessment, masses, needs_every_line, higher)
     }
 
-    if not slacks.all(slack => slack.allows(tenths)) { continue }
+    if not extremes.all(each => each.allows(tenths)) { continue }
     rounded = Sheet.weigh(masses, asked.batch, asked.resolution, strength_of(tenths))
       else panic("the scale has shown this batch")
     sheet = rounded.as_printed(needs_every_line) else continue
@@ -101,45 +90,29 @@ pub fn find(assessment: Assessment, masses: [Mass], needs_every_line: Bool) -> T
   none
 }
 
-// How far the neat blend, unrounded, and the carrier are each below one limit, in the same units.
-// One that's over it has a negative slack.
-data Slack { blend: Integer, carrier: Integer }
+// One limit's slack in the neat blend, unrounded, and in the same weight of the carrier. Its slack
+// at any strength lies between the two.
+data Extremes { blend_slack: Integer, carrier_slack: Integer }
 
-spec fn Slack.is_enough(self, tenths: Int) -> Bool {
-  tenths * @blend.value() + (1_000 - tenths) * @carrier.value() >= 0
+spec fn Extremes.is_enough(self, tenths: Int) -> Bool {
+  tenths * @blend_slack.value() + (1_000 - tenths) * @carrier_slack.value() >= 0
 }
 
-fn Slack.new(level: Level, masses: [Mass]) -> Slack {
+fn Extremes.new(level: Level, masses: [Mass]) -> Extremes {
   claim every tenths in 1..1_000 {
     result.is_enough(tenths) == keeps_unrounded(level, masses, tenths)
   }
 
-  blend_load = load_of_blend(level, masses)
   total = total_mass(masses)
   carrier_load = level.shares.parts[masses.size].to_integer().mul(total)
-  allowed = level.shares.whole.to_integer().mul(total).mul_int(level.limit.most.units)
-  Slack {
-    blend: allowed.sub(blend_load.mul_int(hundred_percent)),
-    carrier: allowed.sub(carrier_load.mul_int(hundred_percent)),
+  Extremes {
+    blend_slack: level.slack_for(load_of(masses, level.shares), total),
+    carrier_slack: level.slack_for(carrier_load, total),
   }
 }
 
-fn load_of_blend(level: Level, masses: [Mass]) -> Integer {
-  require masses.size < level.shares.parts.size
-  claim result.value() == exact_blend_load(level, masses)
-
-  var load = Integer.from_int(0)
-  for line in 0..masses.size {
-    invariant load.value() == range_list(0, line).sum(each => mass_load(masses, level, each))
-
-    load = load.add(level.shares.parts[line].to_integer().mul_int(masses[line]))
-  }
-
-  load
-}
-
-fn Slack.allows(self, tenths: Tenths) -> Bool {
+fn Extremes.allows(self, tenths: Tenths) -> Bool {
   claim result == @is_enough(tenths)
 
-  @blend.mul_int(tenths).add(@carrier.mul_int(1_000 - tenths)).compare(Integer.from_int(0)) >= 0
+  @blend_slack.mul_int(tenths).add(@carrier_slack.mul_int(1_000 - tenths)).sign() >= 0
 }
