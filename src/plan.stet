@@ -1,4 +1,6 @@
 // Works out all that's printed, from the book and what the blender asked for.
+part plan_rules
+
 import ./assessment { Assessment, keeps }
 import ./book { Book, Mistake }
 import ./dilution { Dilution, exact_proportions }
@@ -30,22 +32,6 @@ pub data Plan {
   unchecked: Unchecked,
 }
 
-spec fn sheet_lacks_data(book: Book, blend: Name, carrier: Name?) -> Bool {
-  lacks_data(book, blend.key) or (carrier is some(rest) and lacks_data(book, rest.key))
-}
-
-// The sheet lacks data just when one of its lines does.
-proof fn lacks_data_by_lines(book: Book, blend: Name, carrier: Name?, lines: [Name]) {
-  require book.entries.get(blend.key) is some(entry)
-    and entry.makeup is :formula(ingredients)
-    and lines.size == ingredients.size + (if carrier is none { 0 } else { 1 })
-    and every i in 0..ingredients.size { is_name_for(book, ingredients[i].name, lines[i]) }
-  require if carrier is some(rest) { lines.last() is some(last) and is_name_for(book, rest, last) }
-  claim sheet_lacks_data(book, blend, carrier) == any line in lines { lacks_data(book, line.key) }
-
-  meaning.lacks_data_by_parts(book, blend.key)
-}
-
 const too_small = "the batch is too small for --every-line: the heaviest line can't spare the steps"
 
 pub fn Plan.new(
@@ -53,10 +39,10 @@ pub fn Plan.new(
   name: Name,
   batch: Amount,
   oil: Name? = none,
-  asked: Dilution? = none,
+  dilution: Dilution? = none,
   needs_every_line: Bool = false,
 ) -> Plan {
-  spec is_base = book.chosen_product is none and asked is none
+  spec is_base = book.chosen_product is none and dilution is none
 
   // The sheet is for the batch that was asked for, on the book's scale, and no limit is left out.
   claim if succeeds {
@@ -65,26 +51,19 @@ pub fn Plan.new(
       and result.assessment.levels.map(level => level.limit) == book.limits.values()
   }
 
-  // **The sheet is the formula of the blend that was asked for,** and then any carrier. It's
-  // rounded, and after that only changed if it needs every line.
+  // **Its lines are the formula of the blend that was asked for,** and then any carrier.
   claim if succeeds {
-    book.entries.get(name.key) is some(entry)
-      and result.blend == entry.name
-      and entry.makeup is :formula(ingredients)
-      and formula.portions(book, entry) returns found
-      and Sheet.weigh(
-        found.map(portion => portion.mass),
-        batch,
-        result.assessment.sheet.resolution,
-        asked?.strength,
-      ) is some(rounded)
-      and rounded.follows(
-        exact_proportions(ingredients.map(line => exact_mass(book, line)), asked?.strength)
-      )
-      and (if needs_every_line { rounded.with_every_line() } else { rounded })
-        == result.assessment.sheet
-      and result.lines.size == ingredients.size + (if asked is none { 0 } else { 1 })
-      and every i in 0..ingredients.size { is_name_for(book, ingredients[i].name, result.lines[i]) }
+    is_name_for(book, name, result.blend)
+      and are_lines_of(book, name, dilution?.carrier, result.lines)
+  }
+
+  // **Its weights are that formula's, rounded,** and after that only changed if it needs every
+  // line.
+  claim if succeeds {
+    rounded_sheet(book, name, batch, dilution) is some(rounded)
+      and rounded.follows(exact_proportions(exact_masses(book, name), dilution?.strength))
+      and result.assessment.sheet
+        == if needs_every_line { rounded.with_every_line() } else { rounded }
   }
 
   // **With every line, no line weighs nothing.**
@@ -94,30 +73,15 @@ pub fn Plan.new(
 
   // **A line that isn't marked weighs what rounding gave it,** as it does without every line.
   claim if succeeds {
-    printed = result.assessment.sheet
-    book.entries.get(name.key) is some(entry)
-      and formula.portions(book, entry) returns found
-      and Sheet.weigh(
-        found.map(portion => portion.mass),
-        batch,
-        printed.resolution,
-        asked?.strength,
-      ) is some(rounded)
-      and printed.weights.size == rounded.weights.size
-      and every line, mark in printed.marks {
-        (mark == :unmarked) == (printed.weights[line] == rounded.weights[line])
-      }
-  }
-
-  claim if succeeds and asked is some(wanted) {
-    result.lines.last() is some(carrier) and is_name_for(book, wanted.carrier, carrier)
+    rounded_sheet(book, name, batch, dilution) is some(rounded)
+      and marks_each_change(result.assessment.sheet, rounded)
   }
 
   // **The levels are those of the sheet's own lines,** which in a finished product count toward a
   // limit on the blend too. Python's arithmetic is only tested.
   claim if succeeds {
     counted = result.assessment.levels.map(level => level.shares)
-    blend_lines = result.lines.size - (if asked is none { 0 } else { 1 })
+    blend_lines = result.lines.size - (if dilution is none { 0 } else { 1 })
     any Fractions.expand(traced, _) returned shares {
       traced.is_of(book, result.lines)
         and own_limit.is_counted(
@@ -133,7 +97,7 @@ pub fn Plan.new(
   // **A blend that lacks data never passes,** and any other does if it keeps its limits.
   claim if succeeds and result.assessment.passes() returns is_passed {
     is_passed
-      == (not sheet_lacks_data(book, name, asked?.carrier)
+      == (not sheet_lacks_data(book, name, dilution?.carrier)
         and every level in result.assessment.levels {
           keeps(result.assessment.sheet, level.shares, level.limit)
         })
@@ -141,22 +105,10 @@ pub fn Plan.new(
 
   // **The strongest is that of this formula,** in this carrier and batch. It goes by the same
   // rounding as the sheet does.
-  claim if succeeds and asked is some(wanted) {
-    weighed = result.assessment.sheet
-    book.entries.get(name.key) is some(entry)
-      and formula.portions(book, entry) returns found
-      and is_strongest(
-        result.strongest,
-        result.assessment,
-        found.map(portion => portion.mass),
-        needs_every_line,
-      )
-      and Sheet.weigh(
-        found.map(portion => portion.mass),
-        batch,
-        weighed.resolution,
-        wanted.strength,
-      )?.as_printed(needs_every_line) == weighed
+  claim if succeeds and dilution is not none {
+    is_strongest(result.strongest, result.assessment, exact_masses(book, name), needs_every_line)
+      and rounded_sheet(book, name, batch, dilution)?.as_printed(needs_every_line)
+        == result.assessment.sheet
   }
 
   // **The room is for the oil that was chosen,** on top of this sheet.
@@ -185,7 +137,7 @@ pub fn Plan.new(
   claim if succeeds {
     every key, _ in book.entries {
       if reaches(book, name.key, key)
-          or (asked is some(wanted) and reaches(book, wanted.carrier.key, key))
+          or (dilution?.carrier is some(carrier) and reaches(book, carrier.key, key))
           or (oil is some(chosen) and reaches(book, chosen.key, key)) {
         result.unchecked.covers(book, key)
       }
@@ -217,20 +169,21 @@ pub fn Plan.new(
   masses = portions.map(portion => portion.mass)
   prove blend.makeup is :formula(ingredients)
     and masses == ingredients.map(line => exact_mass(book, line))
-  rounded = Sheet.weigh(masses, batch, resolution, asked?.strength)
+  rounded = Sheet.weigh(masses, batch, resolution, dilution?.strength)
     else fail Mistake { message: "the batch isn't a whole number of the scale's steps" }
   sheet = rounded.as_printed(needs_every_line) else fail Mistake { message: too_small }
 
-  diluted = asked.map(each => Dilution { ..each, carrier: formula.find(book, each.carrier).name })
+  diluted =
+    dilution.map(each => Dilution { ..each, carrier: formula.find(book, each.carrier).name })
   var lines = portions.map(portion => portion.name)
   if diluted is some(found) { lines.push(found.carrier) }
   trace = Trace.of(book, lines)
-  proof lacks_data_by_lines(book, name, asked?.carrier, lines)
-  is_finished = book.chosen_product is not none or asked is not none
+  proof lacks_data_by_lines(book, name, dilution?.carrier, lines)
+  is_finished = book.chosen_product is not none or dilution is not none
   own_lines = if is_finished { portions.size } else { 0 }
   expanded = own_limit.count_lines(Fractions.expand(trace, limits.size), limits, name, own_lines)
   assessment = Assessment(sheet, trace, limits, expanded)
-  prove assessment.without_data.is_empty() == not sheet_lacks_data(book, name, asked?.carrier)
+  prove assessment.without_data.is_empty() == not sheet_lacks_data(book, name, dilution?.carrier)
   addition = oil.map(chosen => Addition(book, assessment, chosen))
   unchecked = Unchecked(book, name, reached_keys(book, lines, trace, oil), is_finished)
   prove every key, _ in book.entries {
@@ -247,7 +200,7 @@ pub fn Plan.new(
     product: book.chosen_product,
     lines,
     assessment,
-    strongest: if asked is none {
+    strongest: if dilution is none {
       none
     } else {
       strongest.find(assessment, masses, needs_every_line)
