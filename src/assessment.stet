@@ -123,7 +123,13 @@ fn Level.allows(self, load: Integer, sheet: Sheet) -> Bool {
   @slack_for(load, Integer.from_int(sheet.batch.units)).sign() >= 0
 }
 
-pub fn Level.is_over(self, sheet: Sheet) -> Bool { not @allows(@load, sheet) }
+pub fn Level.is_over(self, sheet: Sheet) -> Bool {
+  claim if @load.value() == exact_load(sheet, @shares) {
+    result == not keeps(sheet, @shares, @limit)
+  }
+
+  not @allows(@load, sheet)
+}
 
 // Whether another sheet of the same lines keeps this limit.
 pub fn Level.is_kept_by(self, other: Sheet) -> Bool {

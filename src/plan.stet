@@ -3,9 +3,9 @@ part plan_rules
 
 import ./assessment { Assessment, keeps }
 import ./book { Book, Mistake }
-import ./dilution { Dilution, exact_proportions }
+import ./dilution { Dilution, Strength, exact_proportions }
 import ./expansion { Fractions }
-import ./formula { exact_mass, is_name_for }
+import ./formula { Mass, exact_mass, is_name_for }
 import ./meaning { lacks_data, reaches }
 import ./names { Name }
 import ./own_limit
@@ -19,11 +19,11 @@ import ./unchecked { Unchecked }
 
 pub data Addition { oil: Name, room: Room }
 
-// `lines` has a name for each weight on the assessment's sheet. The strongest is only looked for if
-// there's a dilution.
+// `lines` has a name for each weight on the assessment's sheet. If there's a strength, the last is
+// the carrier's, and only then is the strongest looked for.
 pub data Plan {
   blend: Name,
-  dilution: Dilution?,
+  strength: Strength?,
   product: Name?,
   lines: List<Name>,
   assessment: Assessment,
@@ -31,8 +31,6 @@ pub data Plan {
   addition: Addition?,
   unchecked: Unchecked,
 }
-
-const too_small = "the batch is too small for --every-line: the heaviest line can't spare the steps"
 
 pub fn Plan.new(
   book: Book,
@@ -156,58 +154,39 @@ pub fn Plan.new(
   // No percentage is hiding in a name, where it would keep a substance from its limit.
   claim if succeeds { not has_stray_percentage(book) }
 
+  resolution = check_book(book)
+  weighing = Weighing(book, name, batch, resolution, dilution, needs_every_line)
+  trace = Trace.of(book, weighing.lines)
+  is_finished = book.chosen_product is not none or dilution is not none
+  assessment = assess(book, weighing, trace, is_finished)
+  addition = oil.map(chosen => Addition(book, assessment, chosen))
+  reached = reached_keys(book, weighing.lines, trace, oil)
+  Plan {
+    blend: weighing.blend,
+    strength: dilution?.strength,
+    product: book.chosen_product,
+    lines: weighing.lines,
+    assessment,
+    strongest: if dilution is none {
+      none
+    } else {
+      strongest.find(assessment, weighing.masses, needs_every_line)
+    },
+    addition,
+    unchecked: Unchecked(book, name, reached, is_finished),
+  }
+}
+
+// Refuses a book that no blend can be checked against, and returns its scale's resolution.
+fn check_book(book: Book) -> Amount {
   stray_percent.check_names(book)
   resolution = book.resolution
     else fail Mistake { message: "the book needs a line like 'scale 0.01 g'" }
 
   // If the file of limits was forgotten, anything would pass.
-  limits = book.limits.values()
-  if limits.is_empty() { fail Mistake { message: how_to_get_limits(book) } }
+  if book.limits.is_empty() { fail Mistake { message: how_to_get_limits(book) } }
 
-  blend = formula.find(book, name)
-  portions = formula.portions(book, blend)
-  masses = portions.map(portion => portion.mass)
-  prove blend.makeup is :formula(ingredients)
-    and masses == ingredients.map(line => exact_mass(book, line))
-  rounded = Sheet.weigh(masses, batch, resolution, dilution?.strength)
-    else fail Mistake { message: "the batch isn't a whole number of the scale's steps" }
-  sheet = rounded.as_printed(needs_every_line) else fail Mistake { message: too_small }
-
-  diluted =
-    dilution.map(each => Dilution { ..each, carrier: formula.find(book, each.carrier).name })
-  var lines = portions.map(portion => portion.name)
-  if diluted is some(found) { lines.push(found.carrier) }
-  trace = Trace.of(book, lines)
-  proof lacks_data_by_lines(book, name, dilution?.carrier, lines)
-  is_finished = book.chosen_product is not none or dilution is not none
-  own_lines = if is_finished { portions.size } else { 0 }
-  expanded = own_limit.count_lines(Fractions.expand(trace, limits.size), limits, name, own_lines)
-  assessment = Assessment(sheet, trace, limits, expanded)
-  prove assessment.without_data.is_empty() == not sheet_lacks_data(book, name, dilution?.carrier)
-  addition = oil.map(chosen => Addition(book, assessment, chosen))
-  unchecked = Unchecked(book, name, reached_keys(book, lines, trace, oil), is_finished)
-  prove every key, _ in book.entries {
-    if reaches(book, name.key, key) and key != name.key {
-      any line in lines { reaches(book, line.key, key) }
-    }
-  } by {
-    meaning.reached_by_part(book, name.key, key)
-  }
-
-  Plan {
-    blend: blend.name,
-    dilution: diluted,
-    product: book.chosen_product,
-    lines,
-    assessment,
-    strongest: if dilution is none {
-      none
-    } else {
-      strongest.find(assessment, masses, needs_every_line)
-    },
-    addition,
-    unchecked,
-  }
+  resolution
 }
 
 fn how_to_get_limits(book: Book) -> Text {
@@ -218,6 +197,49 @@ fn how_to_get_limits(book: Book) -> Text {
   } else {
     "without --for, the book needs a line like 'limit 0.5% eugenol'"
   }
+}
+
+// What goes on the scale, with each name as the book describes it. `masses` has the formula's
+// lines, and `lines` has any carrier too.
+data Weighing { blend: Name, masses: List<Mass>, lines: List<Name>, sheet: Sheet }
+
+const too_small = "the batch is too small for --every-line: the heaviest line can't spare the steps"
+
+fn Weighing.new(
+  book: Book,
+  name: Name,
+  batch: Amount,
+  resolution: Amount,
+  dilution: Dilution?,
+  needs_every_line: Bool,
+) -> Weighing {
+  claim if succeeds { result.masses == exact_masses(book, name) }
+  claim if succeeds { have_all_of(book, name, dilution?.carrier, result.lines) }
+
+  blend = formula.find(book, name)
+  portions = formula.portions(book, blend)
+  masses = portions.map(portion => portion.mass)
+  rounded = Sheet.weigh(masses, batch, resolution, dilution?.strength)
+    else fail Mistake { message: "the batch isn't a whole number of the scale's steps" }
+  sheet = rounded.as_printed(needs_every_line) else fail Mistake { message: too_small }
+
+  var lines = portions.map(portion => portion.name)
+  if dilution?.carrier is some(carrier) { lines.push(formula.find(book, carrier).name) }
+  proof lines_have_all(book, name, dilution?.carrier, lines)
+  Weighing { blend: blend.name, masses, lines, sheet }
+}
+
+// The trace is of the weighing's lines. In a finished product, those of the formula count toward a
+// limit on the blend too.
+fn assess(book: Book, weighing: Weighing, trace: Trace, is_finished: Bool) -> Assessment {
+  claim identical(result.sheet, weighing.sheet)
+  claim result.levels.map(level => level.limit) == book.limits.values()
+
+  limits = book.limits.values()
+  traced = Fractions.expand(trace, limits.size)
+  own_lines = if is_finished { weighing.masses.size } else { 0 }
+  counted = own_limit.count_lines(traced, limits, weighing.blend, own_lines)
+  Assessment(weighing.sheet, trace, limits, counted)
 }
 
 // Returns the keys of all that's in the sheet's lines, and in the oil, since the room depends on

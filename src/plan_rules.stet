@@ -31,10 +31,27 @@ spec fn sheet_lacks_data(book: Book, blend: Name, carrier: Name?) -> Bool {
   lacks_data(book, blend.key) or (carrier is some(rest) and lacks_data(book, rest.key))
 }
 
-// The sheet lacks data just when one of its lines does.
-proof fn lacks_data_by_lines(book: Book, blend: Name, carrier: Name?, lines: [Name]) {
+// Whether the lines lack data just when the sheet does, and reach all that's in the blend.
+spec fn have_all_of(book: Book, blend: Name, carrier: Name?, lines: [Name]) -> Bool {
+  sheet_lacks_data(book, blend, carrier) == (any line in lines { lacks_data(book, line.key) })
+    and every key, _ in book.entries {
+      if reaches(book, blend.key, key) and key != blend.key {
+        any line in lines { reaches(book, line.key, key) }
+      }
+    }
+}
+
+// A trace starts from the sheet's lines, and not from the blend, but that loses nothing.
+proof fn lines_have_all(book: Book, blend: Name, carrier: Name?, lines: [Name]) {
   require are_lines_of(book, blend, carrier, lines)
-  claim sheet_lacks_data(book, blend, carrier) == any line in lines { lacks_data(book, line.key) }
+  claim have_all_of(book, blend, carrier, lines)
 
   meaning.lacks_data_by_parts(book, blend.key)
+  prove every key, _ in book.entries {
+    if reaches(book, blend.key, key) and key != blend.key {
+      any line in lines { reaches(book, line.key, key) }
+    }
+  } by {
+    meaning.reached_by_part(book, blend.key, key)
+  }
 }

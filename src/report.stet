@@ -68,9 +68,9 @@ fn indented_table(rows: [List<Text>], alignments: [unicode.Align]) -> Text {
 
 fn title(plan: Plan) -> Text {
   var words = plan.blend.text
-  if plan.dilution is some(dilution) {
-    strength = dilution.strength.text()
-    words.add(" at {strength.without_trailing_zeros()}% in {dilution.carrier.text}")
+  if plan.strength is some(strength) {
+    carrier = plan.lines.last() else panic("the carrier has a line")
+    words.add(" at {strength.text().without_trailing_zeros()}% in {carrier.text}")
   }
 
   if plan.product is some(product) { words.add(", for {product.text}") }
@@ -193,7 +193,7 @@ fn first_limit(plan: Plan) -> Text {
 }
 
 fn strongest_line(plan: Plan) -> Text {
-  if plan.dilution is none { return "" }
+  if plan.strength is none { return "" }
   answer = plan.strongest.map(tenths => "{tenths / 10}.{tenths % 10}%") else "none"
   "Strongest for this batch: {answer}.\n"
 }
