@@ -71,12 +71,12 @@ pub fn Assessment.new(
   Assessment { sheet, levels, without_data: trace.without_data() }
 }
 
-// Returns what this weight of one line adds to a level's load.
-pub fn load_from(weight: Int, shares: Shares, line: Size) -> Integer {
-  require line < shares.parts.size
-  claim result.value() == weight * shares.parts[line].value()
+// Returns what one line adds to a level's load.
+pub fn load_from(weights: [Int], shares: Shares, line: Size) -> Integer {
+  require line < weights.size, line < shares.parts.size
+  claim result.value() == line_load(weights, shares, line)
 
-  shares.parts[line].to_integer().mul_int(weight)
+  shares.parts[line].to_integer().mul_int(weights[line])
 }
 
 // The weights are in any one unit, and may stop short of the carrier's line.
@@ -85,7 +85,7 @@ pub fn load_of(weights: [Int], shares: Shares) -> Integer {
   claim result.value() == total_load(weights, shares)
 
   var load = Integer.from_int(0)
-  for line, weight in weights { load = load.add(load_from(weight, shares, line)) }
+  for line in 0..weights.size { load = load.add(load_from(weights, shares, line)) }
 
   load
 }

@@ -181,9 +181,10 @@ fn first_limit(plan: Plan) -> Text {
   position = binding.binds_first(plan.assessment.levels) else return ""
   level = plan.assessment.levels[position]
   places = level_places(plan.assessment.levels)
+  weights = sheet.micrograms()
   var rows = List<List<Text>>()
   for line, name in plan.lines {
-    load = load_from(sheet.weights[line].units, level.shares, line)
+    load = load_from(weights, level.shares, line)
     if not load.is_zero() {
       rows.push([name.text, percent(load, level.full_load(sheet), places)])
     }
