@@ -1,13 +1,36 @@
 # blend
 
-Prints a weighing sheet for a perfume blend, traces restricted substances through its bases, and
-checks the printed weights against your limits. It shows the limit that binds first, and how much
-more of a chosen oil you can add. It can also make a blend for a product, at a strength in a carrier,
-and find the strongest that you can make it.
+`blend` is a command for a perfumer who mixes oils from bases that are themselves mixtures. You give it
+a *book* of your materials, formulas and limits, and name a blend and a batch. It prints the weights to
+put on your scale, traces restricted substances through every base, and says whether those weights keep
+your limits. It can also find how much more of an oil you can add, and the strongest that you can make
+a blend in a carrier.
 
-## Running it
-Build it with `stet build`, which needs Python 3.11 or later and a C compiler. That writes tmp/main,
-and the folder tmp/main.foreign, which has to stay beside it.
+## A first sheet
+A book is plain text, in one file or several. These lines are from the one in example/, whose figures
+are made up:
+
+```
+scale 0.01 g
+limit 0.5% eugenol
+
+material Clove bud
+  density 1.05 g/ml
+  contains 72-88% eugenol
+  contains <0.1% methyl eugenol
+
+material Jojoba
+  density 0.865 g/ml
+  contains nothing restricted
+
+blend Spice base
+  1 ml Clove bud
+  9 ml Jojoba
+```
+
+Build the program with `stet build`, which needs Python 3.11 or later and a C compiler. That writes
+tmp/main, and the folder tmp/main.foreign, which has to stay beside it. This command then weighs 30 g of
+the example's blend Evening, and asks how much more rose it could take:
 
     tmp/main example/shop.txt example/limits.txt --make Evening --batch 30 --more "Rose otto"
 
@@ -37,14 +60,30 @@ Room for more Rose otto: 0.02 g on top of the batch. Any more breaks the limit f
 PASS: every limit is kept.
 ```
 
-`--batch` is in grams, and has to be a whole number of the scale's steps. `--more` is optional, and
-names any material or blend. Levels are percentages of the batch's weight, and are rounded up.
+Each level is a percentage of the whole batch's weight. It goes by the weights that are printed, with
+every supplier's range at its top, and is rounded up. The limit that binds first is the one with the
+largest part of its allowance used. The room is how much of the oil you can pour on top, so that the
+batch grows. A blend fails if it breaks a limit, or if it has a material with no composition data.
+
+## The command
+The command takes the book's files, in any order, and these options. The first two are required.
+
+| Option | Meaning |
+|-|-|
+| `--make NAME` | This is the blend to weigh. |
+| `--batch GRAMS` | This is how much to make. It has to be a whole number of the scale's steps. |
+| `--more OIL` | The report gives the room for more of this material or blend. |
+| `--for PRODUCT` | That product's limits apply as well. |
+| `--strength PERCENT --in CARRIER` | The blend is diluted to that strength in the carrier. |
+| `--every-line` | A line that would round to nothing gets one step of the scale. |
+
 It's a mistake to give an option that takes a value more than once, even with the same value.
 `--every-line` takes none, so it can be given twice.
 
-It exits with 0 if the blend passes, 1 if it doesn't, 2 for a mistake in the book or the command,
-3 if the output was lost, and 101 if its Python is killed.
+The command exits with 0 if the blend passes, 1 if it doesn't, 2 for a mistake in the book or the
+command, 3 if the output was lost, and 101 if its Python is killed.
 
+### What wasn't checked
 The paragraph after the levels says what wasn't checked. It doesn't change the verdict, and a line
 with nothing to say is left out.
 
@@ -56,14 +95,14 @@ with nothing to say is left out.
 | `Citrus base is limited to 1.5% of a blend that uses it.` | The limit on the blend that's being made. Without `--for` or `--strength` it doesn't apply, so that you can mix your bases. The room for more of that blend still goes by it. |
 | `Not checked for: …` | The book's products, if there's no `--for`. |
 
-## Products and strengths
+### Products and strengths
 example/products.txt has this product:
 
     product Body oil
       allows 0.3% eugenol
       allows 1% geraniol
 
-To make it with 8% of a blend:
+This command makes it with 8% of a blend:
 
     tmp/main example/*.txt --make "Chypre base" --batch 30 --for "Body oil" --strength 8 --in Jojoba
 
@@ -106,11 +145,13 @@ PASS: every limit is kept.
   99.9% at which the same command would pass, and the unrounded weights would keep every limit too, or
   else `none`. **A weaker one may still fail,** through rounding or the carrier's own substances.
 
-## Small trial batches
+### Small trial batches
 In a small batch a line may round to nothing, and is then marked `too little to weigh`. To have a little
 too much of it instead, add `--every-line`, which goes with any of the other options:
 
     tmp/main example/shop.txt example/limits.txt --make Evening --batch 1 --every-line
+
+The report then has this sheet:
 
 ```
   Ingredient    Weigh  Scale reads
@@ -123,16 +164,17 @@ too much of it instead, add `--every-line`, which goes with any of the other opt
 - The sheet is first rounded as usual. Then each line that came to nothing gets one step of the scale,
   and is marked `raised`. Those steps all come off the line that was heaviest after rounding, or the
   earlier of a tie, which is marked `lowered`. Either may be the carrier's. No other line changes.
-- A base is still weighed as one line, so nothing inside it is raised.
+- A base is weighed as one line, so nothing inside it is raised.
 - The whole report goes by these weights, so **a raised line can fail a blend** that passes without the
   option. The sheet above does, with too much methyl eugenol from the rose.
 - If the heaviest line can't give all the steps and keep one, the batch is too small, even if other
-  lines could spare them. That's a mistake, so it exits with 2 and prints no sheet.
+  lines could spare them. That's a mistake, so the command exits with 2 and prints no sheet.
 - The strongest is that of the same command, with `--every-line`. A strength for which the batch is too
   small doesn't count.
 
 ## The book
-The book is one or more UTF-8 text files, in any order. example/ has one, with made-up figures.
+The book's files are UTF-8 text, with the lines below. A `material`, `blend` or `product` line starts a
+*block*, and the lines after it describe that thing. NOTES.md has a few rarer rules.
 
 | Line | Meaning |
 |-|-|
@@ -148,17 +190,24 @@ The book is one or more UTF-8 text files, in any order. example/ has one, with m
 | `density 1.05 g/ml` | Needed by a material or a blend that's measured in ml. |
 | `# a comment` | Needs a line of its own. |
 
+A line that can't be read, or that the rules below refuse, stops the run even if the blend doesn't
+reach it. The command then exits with 2, prints nothing on standard output, and gives the file and line
+on standard error.
+
+### Comments and blocks
 - A comment whose first word, after its `#` signs and any spaces, is `material`, `blend` or `product`,
   in lower case, ends the block above it. A `contains`, `density`, `allows` or ingredient line that it
-  cuts off is a mistake, even if the blend doesn't reach it, so comment out the whole block. Blank lines
-  and other comments end nothing.
+  cuts off is a mistake, so comment out the whole block. Blank lines and other comments end nothing.
 - **If you delete a block's first line, that can't be noticed.** Its other lines join the block above,
   and a blend may then pass that shouldn't.
+
+### Names
+These rules go for every name in the book, and for `--make`, `--for`, `--in` and `--more`. The report
+still spells a name as the book has it.
+
 - Case doesn't matter in a name, and nor do spaces and dashes of any kind, so `methyleugenol` is
   `Methyl eugenol`. The exception is between two digits, where any run of them is one break:
-  `Base 1-2` is `base 1 2`, and isn't `Base 12`. That goes for every name in the book, and for
-  `--make`, `--for`, `--in` and `--more`. So do the rules below, and the report still spells a name as
-  the book has it.
+  `Base 1-2` is `base 1 2`, and isn't `Base 12`.
 - Any run of `*`, `†`, `‡`, `.`, `,`, `;` and `:` at the end of a name doesn't count, with or without
   spaces, so `eugenol*` is `eugenol`. Elsewhere they do, so `Base 1.5` isn't `Base 15`. A name of only
   those marks, spaces and dashes is a mistake.
@@ -174,6 +223,24 @@ The book is one or more UTF-8 text files, in any order. example/ has one, with m
   a limit on `methyl eugenol`, nor `α-ionone` toward `alpha-ionone`, and a Cyrillic е isn't an e. A stray
   word or a raised digit makes another name too, so `max eugenol` and `eugenol¹` aren't `eugenol`. Read
   the report's lines that begin "Declared, but" and "Limited, but", which show such names.
+
+### Numbers and ranges
+- A percentage can have nine decimal places, and any other number six.
+- On a `contains` line, a hyphen straight after the first percentage always begins the top of a
+  range, with or without spaces. So `72% - 88%` and `72%-88%` mean exactly what `72-88%` means. If no
+  top with its % follows, or the bottom is above the top, the line is a mistake.
+- A material whose ranges' bottoms add up to more than 100% is refused.
+- A name on a `contains`, `limit` or `allows` line may have a % in it only if the book describes a
+  material or a blend of that name, such as `Oakmoss 10% in DPG`. That may be earlier or later, in any
+  file. So `contains 72% to 88% eugenol`, `contains 5% citral, 80% eugenol` and
+  `limit 0.5% - 1% eugenol` are mistakes, the last even if you stock a `1% eugenol`. That goes for
+  the signs ％, ﹪ and ٪ too.
+- **Other stray words can't be told from the name, so they become part of it.**
+  `contains 72% to 88 eugenol` and `contains 80% eugenol by GC` count nothing toward eugenol, and
+  `limit 0.5% - 1 eugenol` doesn't limit it. The blend can still pass, so read the "Declared, but" and
+  "Limited, but" lines.
+
+### What's traced
 - If a `contains` line names a material or a blend, that's traced too. The exception is a bottle of
   one substance that lists itself, as in `material Geraniol` with `contains 97-99% geraniol`. Other
   suppliers' geraniol is then just the substance, without that bottle's impurities or missing data,
@@ -182,28 +249,12 @@ The book is one or more UTF-8 text files, in any order. example/ has one, with m
 - **A supplier's name is traced through your own blend of that name.** So if you call your dilution
   Oakmoss, what's in a supplier's oakmoss is understated, with no warning.
 - If a supplier lists both a natural that you describe and the total of a substance in it, both count.
-- A material whose ranges' bottoms add up to more than 100% is refused.
-- A percentage can have nine decimal places, and any other number six.
-- On a `contains` line, a hyphen straight after the first percentage always begins the top of a
-  range, with or without spaces. So `72% - 88%` and `72%-88%` mean exactly what `72-88%` means. If no
-  top with its % follows, or the bottom is above the top, the line is a mistake.
-- Otherwise, a name on a `contains`, `limit` or `allows` line may have a % in it only if the book
-  describes a material or a blend of that name, such as `Oakmoss 10% in DPG`. That may be earlier or
-  later, in any file. So `contains 72% to 88% eugenol`, `contains 5% citral, 80% eugenol` and
-  `limit 0.5% - 1% eugenol` are mistakes, the last even if you stock a `1% eugenol`. That goes for
-  the signs ％, ﹪ and ٪ too.
-- Those mistakes stop the run even if the blend doesn't reach the line. It exits with 2, prints
-  nothing on standard output, and gives the file and line on standard error.
-- **Other stray words can't be told from the name, so they become part of it.**
-  `contains 72% to 88 eugenol` and `contains 80% eugenol by GC` count nothing toward eugenol, and
-  `limit 0.5% - 1 eugenol` doesn't limit it. The blend can still pass, so read the "Declared, but" and
-  "Limited, but" lines.
 
 ## What's proved
-The proofs are about the runs that make a sheet, and don't say that a good book gets one. They start
-from the book as it was read, and end at the figures that go into the report. **Reading the book,
-matching its names, Python's sums and printing the figures are only tested.**
-`stet prove --list-claims` lists the claims.
+The compiler proves the rules below for every input. They're about the runs that make a sheet, and don't
+say that a good book gets one. They start from the book as it was read, and end at the figures that go
+into the report. **Reading the book, matching its names, Python's sums and printing the figures are
+only tested.** `stet prove --list-claims` lists the claims.
 
 A limit below is one that applies. All the rules share these exceptions:
 - Where a supplier names a bottle that lists itself, the bottle's other lines aren't traced. So neither
@@ -213,7 +264,7 @@ A limit below is one that applies. All the rules share these exceptions:
 - Without `--for` or `--strength`, the sheet doesn't count toward a limit on the blend that's being
   made. Any of that blend in the chosen oil still counts, for the room.
 
-For every book:
+These hold for every book:
 - The limits that apply are the `limit` lines and the `allows` lines of the product on the command line,
   at the lower figure where both have a name. No `limit` line is lost or loosened, and no other
   product's figures come into it.
@@ -241,7 +292,7 @@ For every book:
 - Once its options are accepted, the command exits with 0 only if the blend passes and its report was
   written. That a bad or repeated option is refused is only tested.
 
-And if Python's sums are right:
+These hold if Python's sums are right:
 - A blend that has all its data passes exactly when the sheet's weights keep every limit.
 - The strongest is the highest tenth at which the same batch has a sheet that passes, and its unrounded
   weights keep every limit too. It's `none` only if there's no such tenth. With `--every-line`, it goes
@@ -255,33 +306,32 @@ And if Python's sums are right:
   for "Used" is over 100% exactly when that limit is broken.
 
 ## What's only tested
-- Reading the book's files, which includes finding the top in a range's text, telling a range from a
-  name, matching names however they were typed, and giving a mistake's line.
-- That a good book isn't refused, and that a circle of blends is.
-- The Python (src/expansion.py), which adds up the routes in exact fractions. The shape of its answer
-  is checked on every call, but not its values. It runs in a sandbox, without your files or the network.
-- The printed text: that it has every section, with each figure, name and mark in its place, the
-  "comes from" rows, and the lists of names that lack data and of limits that matched nothing.
-- The wording of the paragraph on what wasn't checked, which line each name is on, how it's spelled,
-  and that the paragraph has nothing twice and nothing that doesn't belong.
-- That a second run at the strongest that's printed passes, which also needs the figure to be printed
-  right and Python to answer as it did before.
-- The order of the limits that apply, and that a run with none, or with a bad `--strength` or `--in`,
-  is refused.
-- Which lines get the steps that rounding leaves over, and the exit codes other than 0.
+- Reading the book's files is only tested. That includes finding the top in a range's text, telling a
+  range from a name, matching names however they were typed, and giving a mistake's line.
+- So is whether a run is refused: that a good book isn't, and that a circle of blends, a run with no
+  limit, and a bad `--strength` or `--in` are.
+- The Python (src/expansion.py) adds up the routes in exact fractions. The shape of its answer is
+  checked on every call, but its values are only tested. It runs in a sandbox, without your files or the
+  network.
+- The printed text is only tested. That covers its sections, the place of each figure, name and mark,
+  the order of the limits, the "comes from" rows, and the lists of names that lack data and of limits
+  that matched nothing.
+- In the paragraph on what wasn't checked, only tests show the wording, which line each name is on, how
+  it's spelled, and that there's nothing twice and nothing that doesn't belong.
+- Only tests show that a second run at the strongest that's printed passes, since that also needs the
+  figure to be printed right and Python to answer as it did before.
+- They also cover which lines get the steps that rounding leaves over, and the exit codes 1, 2 and 3.
 
-Besides examples, every table and list in the report is compared on generated books with a plain model
-that uses no Python (src/model.tests). Those books have three files, scales from 0.000001 g to 10 g,
-percentages of up to nine places, bottles that list themselves, limits on bases and missing data under
-suppliers' mixtures. They're made with and without a product and a carrier, beside a product that bans
-everything. Each is also tried with its limits right at the blend's levels, and with one a hair below.
-Others are made with `--every-line`, in batches down to one step.
-In generated books with any lines commented out, each other line has to stay in its block or be refused.
-Generated ranges have to count at their top or be refused, and generated names with a %
-have to be described. Generated names with invisible characters, and with other forms of letters,
-dashes and quotes, have to share a limit just when they read the same. Generated names with any spaces
-and dashes have to match wherever names meet, unless just one has a break between two digits.
-Those that differ only in footnote marks at the end, in a run of quotation marks or in the kind of i have
-to match there too.
-test/large.sh runs a book of 3,000 materials, with and without `--every-line`, one nested 50,000 deep,
-and a search for the strongest that tries every tenth on 100 lines and 200 limits.
+There are four kinds of test:
+- **Examples** run the whole command. They're in src/command/, which has a file for each subject.
+- **A plain model** (src/model.tests) works out every table and list in the report without Python, and
+  the program has to agree with it on generated books. Those have every kind of line, are made with and
+  without each of `--for`, `--strength` and `--every-line`, and are tried right at their limits and a
+  hair over.
+- **Generated lines** test the reader. A range has to count at its top or be refused, a name with a %
+  has to be described, and a line has to stay in its block or be refused, whatever is commented out.
+  Names that are typed in different ways have to match just when the rules above say so.
+- **Scripts** in test/ run the built program on the example book, on one of 3,000 materials, on blends
+  nested 50,000 deep, and on a search for the strongest that has to try every tenth.
+
+To run all the proofs and tests, use `stet prove --thorough` and then `stet test --thorough --scripts`.

@@ -19,6 +19,10 @@ expect_exit 0 "$example/limits.txt" "$example/products.txt" --make "Chypre base"
   --for "Body oil" --strength 8 --in Jojoba
 diff "$example/body_oil.out" out
 
+expect_exit 1 "$example/limits.txt" --make Evening --batch 1 --every-line
+grep -q '^  Rose otto    0.01 g       0.11 g  raised$' out
+grep -q '^FAIL: over the limit for methyl eugenol' out
+
 expect_exit 1 "$example/limits.txt" --make Souk --batch 30
 grep -q '^FAIL: no composition data for Market amber' out
 
